@@ -15,3 +15,5 @@ pub inline fn Complex.times_i(self) -> Complex { Complex { re: -@im, im: @re } }
 
 // The squared magnitude.
 pub inline fn Complex.power(self) -> F64 { @re * @re + @im * @im }
+
+pub inline fn Complex.conjugate(self) -> Complex { Complex { re: @re, im: -@im } }

@@ -1,0 +1,104 @@
+// The sampled light, against time or against frequency, and the watch on both windows' edges.
+//
+// The signs are those of Agrawal's Nonlinear Fiber Optics: a field is a sum of e^(-i omega t).
+import math { tau }
+import ./complex { Complex, rotation }
+import ./grid { Grid, edges_per_window }
+
+// A sample's squared magnitude is its power in watts.
+pub data Field { samples: List<Complex> }
+
+// It's scaled so that its squared magnitudes have the same sum as its field's.
+pub data Spectrum { samples: List<Complex> }
+
+// Why a run can't be trusted.
+pub type Invalid = time_edge | frequency_edge | overflow
+
+// Light has reached the edge once the two edges of a window hold more than this share of it.
+const max_edge_share = 1e-4
+
+pub fn total_power(samples: [Complex]) -> F64 { math.sum_of(samples, sample => sample.power()) }
+
+fn edge_power(samples: [Complex]) -> F64 {
+  width = samples.size / edges_per_window
+  total_power(samples[..width]) + total_power(samples[samples.size - width..])
+}
+
+fn check_edges(samples: [Complex], edge: Invalid) {
+  total = total_power(samples)
+  if not total.is_finite() { fail Invalid.overflow }
+  is_clear = edge_power(samples) <= max_edge_share * total
+  if not is_clear { fail edge }
+}
+
+pub fn Field.check(self) { check_edges(@samples, :time_edge) }
+pub fn Spectrum.check(self) { check_edges(@samples, :frequency_edge) }
+
+pub fn Field.energy_pj(self, grid: Grid) -> F64 { total_power(@samples) * grid.sample_ps() }
+pub fn Field.powers_w(self) -> List<F64> { @samples.map(sample => sample.power()) }
+
+// Both conversions check both windows, so light is watched at every step inside a fiber too.
+pub fn Field.into_spectrum(take self, grid: Grid) -> Spectrum {
+  @check()
+  var samples = take @samples
+  scale_alternating(edit samples)
+  grid.plan.transform(edit samples)
+  spectrum = Spectrum { samples }
+  spectrum.check()
+  spectrum
+}
+
+pub fn Spectrum.into_field(take self, grid: Grid) -> Field {
+  @check()
+  var samples = take @samples
+  conjugate(edit samples)
+  grid.plan.transform(edit samples)
+  conjugate(edit samples)
+  scale_alternating(edit samples)
+  field = Field { samples }
+  field.check()
+  field
+}
+
+// The scale makes the transform keep energy, and the signs put zero frequency in the middle.
+simd fn scale_alternating(edit samples: [Complex]) {
+  scale = 1.0 / F64(samples.size).sqrt()
+  for at, edit sample in samples {
+    sample = sample * if at % 2 == 0 { scale } else { -scale }
+  }
+}
+
+simd fn conjugate(edit samples: [Complex]) {
+  for edit sample in samples { sample = sample.conjugate() }
+}
+
+// The average of a quantity over the samples, weighted by their power. It's none in the dark.
+pub fn average(samples: [Complex], value_at: fn(Int) -> F64) -> F64? {
+  total = total_power(samples)
+  if total == 0.0 { return none }
+  var sum = 0.0
+  for at, sample in samples { sum += sample.power() * value_at(at) }
+  sum / total
+}
+
+// Moves the time window so that the light's center of energy is in its middle. A pulse that only
+// drifts then keeps its place and its shape. The window moves by at most an edge's width at a
+// time, so that no light can skip the edge and wrap around unseen.
+pub fn Field.centered(take self, grid: Grid) -> Field {
+  var remaining_ps = average(@samples, at => grid.time_ps(at)) else return self
+  if not remaining_ps.is_finite() { fail Invalid.overflow }
+
+  var field = self
+  while remaining_ps != 0.0 {
+    move_ps = remaining_ps.clamp(-grid.edge_ps(), grid.edge_ps())
+    var spectrum = field.into_spectrum(grid)
+    for at, edit sample in spectrum.samples {
+      sample = sample * rotation(-tau * grid.offset_thz(at) * move_ps)
+    }
+
+    field = spectrum.into_field(grid)
+    remaining_ps -= move_ps
+  }
+
+  field
+}
