@@ -35,6 +35,7 @@ pub fn Field.check(self) { check_edges(@samples, :time_edge) }
 pub fn Spectrum.check(self) { check_edges(@samples, :frequency_edge) }
 
 pub fn Field.energy_pj(self, grid: Grid) -> F64 { total_power(@samples) * grid.sample_ps() }
+pub fn Spectrum.energy_pj(self, grid: Grid) -> F64 { total_power(@samples) * grid.sample_ps() }
 pub fn Field.powers_w(self) -> List<F64> { @samples.map(sample => sample.power()) }
 
 // Both conversions check both windows, so light is watched at every step inside a fiber too.
