@@ -1,0 +1,55 @@
+// A laser's chain of parts, and one trip around it.
+import json { Json }
+import ./fiber { Amplifier, Fiber, StepLimits }
+import ./grid { Grid }
+import ./light { Field }
+import ./optics { Absorber, Filter, Tap }
+
+pub type Part = fiber(Fiber) | amplifier(Amplifier) | filter(Filter) | absorber(Absorber) | tap(Tap)
+
+pub Part is Json { tag = :member("type") }
+
+pub type Parts = List<Part>
+  where it.count(part => part is :tap(_)) == 1, "must have exactly one tap"
+
+pub data Cavity { parts: Parts, grid: Grid, steps: StepLimits, pump: F64 }
+
+// The light that's still in the cavity, and what has left by the tap.
+pub data Trip { circulating: Field, output: Field }
+
+pub fn Cavity.round_trip(self, take start: Field) -> Trip {
+  // Each part is visited in its listed turn, and a trip that ends has visited them all.
+  claim before Cavity.visit(_, part) {
+    Cavity.visit.calls.size < @parts.size and identical(part, @parts[Cavity.visit.calls.size])
+  }
+
+  claim if succeeds { Cavity.visit.calls.size == @parts.size }
+
+  // Each part gets the light that left the one before it.
+  claim before Cavity.visit(_, _, entering) {
+    Cavity.visit never called
+      or (last Cavity.visit returned leaving and identical(leaving, entering))
+  }
+
+  var field = start, output: Field? = none
+  for part in @parts {
+    if part is :tap(tap) { output = tap.output(field) }
+    field = @visit(part, field)
+  }
+
+  Trip { circulating: field, output: output else panic("a cavity has a tap") }
+}
+
+fn Cavity.visit(self, part: Part, take field: Field) -> Field {
+  leaving = match part {
+    :fiber(fiber) => fiber.transmit(field, @grid, @steps)
+    :amplifier(amplifier) => amplifier.transmit(field, @grid, @steps, @pump)
+    :filter(filter) => filter.transmit(field, @grid)
+    :absorber(absorber) => absorber.transmit(field, @grid)
+    :tap(tap) => tap.transmit(field)
+  }
+
+  // An absorber makes new colors too, so both windows are checked after every kind of part.
+  _ = (copy leaving).into_spectrum(@grid)
+  leaving
+}
