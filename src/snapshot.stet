@@ -1,0 +1,56 @@
+// The light that left the tap on one round trip, as instruments would see it.
+import json { Json }
+import ./grid { Grid, nm_per_thz }
+import ./light { Field }
+import ./profile
+
+pub data Snapshot {
+  energy_pj: F64,
+  pulses: Int,
+  powers_w: List<F64>,  // Centered in the time window.
+  spectrum_pj_per_thz: List<F64>,
+}
+
+pub fn Snapshot.of(take output: Field, grid: Grid) -> Snapshot {
+  field = output.centered(grid)
+  energy_pj = field.energy_pj(grid)
+  powers_w = field.powers_w()
+  density = grid.sample_ps() / grid.sample_thz()
+  Snapshot {
+    energy_pj,
+    pulses: profile.count_pulses(powers_w),
+    powers_w,
+    spectrum_pj_per_thz: field.into_spectrum(grid).samples.map(sample => sample.power() * density),
+  }
+}
+
+// The figures for a data sheet. Widths are full widths at half maximum.
+pub data Figures {
+  duration_ps: F64,
+  energy_pj: F64,
+  peak_w: F64,
+  pedestal_share: F64,
+  center_nm: F64,  // Midway between the spectrum's half-maximum points.
+  bandwidth_nm: F64,
+  bandwidth_thz: F64,
+  time_bandwidth_product: F64,
+}
+
+pub Figures is Json
+
+pub fn Snapshot.figures(self, grid: Grid) -> Figures {
+  duration_ps = profile.span_above(@powers_w, 0.5).width() * grid.sample_ps()
+  band = profile.span_above(@spectrum_pj_per_thz, 0.5)
+  bandwidth_thz = band.width() * grid.sample_thz()
+  center_nm = grid.wavelength_nm(grid.offset_thz(0) + band.middle() * grid.sample_thz())
+  Figures {
+    duration_ps,
+    energy_pj: @energy_pj,
+    peak_w: profile.peak(@powers_w),
+    pedestal_share: profile.pedestal_share(@powers_w),
+    center_nm,
+    bandwidth_nm: bandwidth_thz * nm_per_thz(center_nm),
+    bandwidth_thz,
+    time_bandwidth_product: duration_ps * bandwidth_thz,
+  }
+}

@@ -1,0 +1,31 @@
+import ./shapes { added, detuned, gaussian, sech, test_grid }
+
+test "a Gaussian pulse has the textbook's figures, wherever it is" {
+  grid = test_grid()
+  pulse = detuned(gaussian(grid, 50.0, 0.8, at_ps: each(0.0, 3.03)), grid, 1.0)
+  snapshot = Snapshot.of(pulse, grid)
+  figures = snapshot.figures(grid)
+  expect snapshot.pulses == 1
+  expect figures.duration_ps.is_near(0.8, 0.002)
+  expect figures.energy_pj.is_near(42.5787, 0.001)
+  expect figures.peak_w.is_near(50.0, 1e-9)
+  expect figures.center_nm.is_near(1542.027, 0.001)
+  expect figures.bandwidth_nm.is_near(4.375, 0.005)
+  expect figures.time_bandwidth_product.is_near(0.4413, 0.001)
+  expect (snapshot.spectrum_pj_per_thz.sum() * grid.sample_thz()).is_near(42.5787, 0.001)
+}
+
+test "so has a soliton" {
+  grid = test_grid()
+  figures = Snapshot.of(sech(grid, 40.0, 0.5), grid).figures(grid)
+  expect figures.duration_ps.is_near(0.8814, 0.002)
+  expect figures.energy_pj.is_near(40.0, 1e-9)
+  expect figures.time_bandwidth_product.is_near(0.3148, 0.001)
+  expect figures.pedestal_share.is_near(0.0017, 0.0002)
+}
+
+test "two pulses are counted as two" {
+  grid = test_grid()
+  pair = added(gaussian(grid, 50.0, 0.8, at_ps: -2.0), gaussian(grid, 1.0, 0.8, at_ps: 2.0))
+  expect Snapshot.of(pair, grid).pulses == 2
+}
