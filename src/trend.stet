@@ -1,0 +1,75 @@
+// What an output that never held was doing toward the end of its run.
+import json { Json }
+import ./hold { Settling }
+
+// What's kept of each trip's output.
+pub data Reading { energy_pj: F64, peak_w: F64, pulses: Int }
+
+// A swing is the difference between the highest and lowest values, as a share of the highest.
+pub data Breathing { period_trips: F64, energy_swing: F64, peak_swing: F64 }
+
+pub Reading is Json
+pub Breathing is Json
+
+// An oscillation is only ringing down if it keeps less of its swing than this from the third
+// quarter of the run to the fourth.
+const sustained_share = 0.9
+
+// The number of pulses, if it was the same all through the last quarter of the run.
+pub fn lasting_pulses(history: [Reading]) -> Int? {
+  recent = history.last_items(history.size / 4)
+  pulses = (try recent.last()).pulses
+  if recent.all(reading => reading.pulses == pulses) { pulses } else { none }
+}
+
+pub fn breathing(history: [Reading], settling: Settling) -> Breathing? {
+  quarter = history.size / 4
+  if quarter == 0 { return none }
+  energies = history.last_items(2 * quarter).map(reading => reading.energy_pj)
+  peaks = history.last_items(2 * quarter).map(reading => reading.peak_w)
+  period = sustained_period(energies, settling.energy_tolerance)
+    else sustained_period(peaks, settling.shape_tolerance)
+
+  Breathing {
+    period_trips: try period,
+    energy_swing: swing(energies[quarter..]),
+    peak_swing: swing(peaks[quarter..]),
+  }
+}
+
+// The average period in the later half of the values, if they oscillate without dying down.
+fn sustained_period(values: [F64], tolerance: F64) -> F64? {
+  (earlier, later) = (values[..values.size / 2], values[values.size / 2..])
+  is_sustained = swing(later) > tolerance and swing(later) >= sustained_share * swing(earlier)
+  if not is_sustained { return none }
+
+  rises = find_rises(later)
+  if rises.size < 2 { return none }
+  F64(rises[rises.size - 1] - rises[0]) / F64(rises.size - 1)
+}
+
+// Where the values reach the top third of their range, having been in the bottom third.
+fn find_rises(values: [F64]) -> List<Int> {
+  (low, high) = extremes(values)
+  third = (high - low) / 3.0
+  var rises = List<Int>(), was_low = false
+  for at, value in values {
+    if value < low + third {
+      was_low = true
+    } else if was_low and value > high - third {
+      rises.push(at)
+      was_low = false
+    }
+  }
+
+  rises
+}
+
+fn swing(values: [F64]) -> F64 {
+  (low, high) = extremes(values)
+  (high - low) / high
+}
+
+fn extremes(values: [F64]) -> (F64, F64) {
+  (values.min() else panic("there are values"), values.max() else panic("there are values"))
+}

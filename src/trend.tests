@@ -1,0 +1,44 @@
+import math { tau }
+
+fn with_energy(energy_pj: fn(F64) -> F64) -> List<Reading> {
+  List.filled_by(800, trip => Reading { energy_pj: energy_pj(F64(trip)), peak_w: 5.0, pulses: 1 })
+}
+
+fn breathes(energy_pj: fn(F64) -> F64) -> Bool {
+  breathing(with_energy(energy_pj), Settling {}) is not none
+}
+
+test "a lasting oscillation is breathing, with its period and swing" {
+  period = each(2.0, 7.5, 40.0)
+  history = with_energy(trip => 9.0 + (tau * trip / period).cos())
+  found = breathing(history, Settling {}) else panic("it breathes")
+  expect found.period_trips.is_near(period, 0.05)
+  expect found.energy_swing.is_near(0.2, 0.005) and found.peak_swing == 0.0
+}
+
+test "a pulse can breathe at constant energy" {
+  history =
+    List.filled_by(80, trip => Reading { energy_pj: 1.0, peak_w: F64(3 + trip % 2), pulses: 1 })
+  expect breathing(history, Settling {})
+    == Breathing { period_trips: 2.0, energy_swing: 0.0, peak_swing: 0.25 }
+}
+
+test "ringing down, drifting, one jolt and tiny jitter aren't breathing" {
+  expect not breathes(trip => 9.0 + trip.cos() * (-trip / 1000.0).exp())
+  expect not breathes(trip => 9.0 + trip)
+  expect not breathes(trip => if trip == 700.0 { 20.0 } else { 9.0 })
+  expect not breathes(trip => 9.0 + 1e-5 * trip.cos())
+}
+
+test "a count lasts only if it stays the same for the last quarter" {
+  var history = List.filled(40, Reading { energy_pj: 1.0, peak_w: 1.0, pulses: 2 })
+  history[29].pulses = 3
+  expect lasting_pulses(history) == 2
+  history[30].pulses = 3
+  expect lasting_pulses(history) is none
+}
+
+test "a very short run shows no trend" {
+  history = List.filled(each(0..4), Reading { energy_pj: 1.0, peak_w: 1.0, pulses: 2 })
+  expect lasting_pulses(history) is none and breathing(history, Settling {}) is none
+}
