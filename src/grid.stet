@@ -20,6 +20,7 @@ pub fn Grid.new(size: Size, window_ps: F64, center_nm: F64) -> Grid {
 
 pub fn Grid.sample_ps(self) -> F64 { @window_ps / F64(@size) }
 pub fn Grid.sample_thz(self) -> F64 { 1.0 / @window_ps }
+pub fn Grid.window_thz(self) -> F64 { F64(@size) / @window_ps }
 pub fn Grid.edge_ps(self) -> F64 { @window_ps / F64(edges_per_window) }
 pub fn Grid.time_ps(self, at: Int) -> F64 { F64(at - @size / 2) * @sample_ps() }
 

@@ -38,6 +38,11 @@ pub fn Field.energy_pj(self, grid: Grid) -> F64 { total_power(@samples) * grid.s
 pub fn Spectrum.energy_pj(self, grid: Grid) -> F64 { total_power(@samples) * grid.sample_ps() }
 pub fn Field.powers_w(self) -> List<F64> { @samples.map(sample => sample.power()) }
 
+// Multiplies the energy by `ratio`.
+pub fn Field.scaled(self, ratio: F64) -> Field {
+  Field { samples: @samples.map(sample => sample * ratio.sqrt()) }
+}
+
 // Both conversions check both windows, so light is watched at every step inside a fiber too.
 pub fn Field.into_spectrum(take self, grid: Grid) -> Spectrum {
   @check()
@@ -51,14 +56,19 @@ pub fn Field.into_spectrum(take self, grid: Grid) -> Spectrum {
 
 pub fn Spectrum.into_field(take self, grid: Grid) -> Field {
   @check()
+  field = @into_field_unchecked(grid)
+  field.check()
+  field
+}
+
+// This is only for shaping noise, before it enters the cavity.
+pub fn Spectrum.into_field_unchecked(take self, grid: Grid) -> Field {
   var samples = take @samples
   conjugate(edit samples)
   grid.plan.transform(edit samples)
   conjugate(edit samples)
   scale_alternating(edit samples)
-  field = Field { samples }
-  field.check()
-  field
+  Field { samples }
 }
 
 // The scale makes the transform keep energy, and the signs put zero frequency in the middle.

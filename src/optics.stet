@@ -61,11 +61,7 @@ pub fn Absorber.transmit(self, take field: Field, grid: Grid) -> Field {
 }
 
 // The light that stays in the cavity.
-pub fn Tap.transmit(self, field: Field) -> Field { share_of(field, 1.0 - @fraction) }
+pub fn Tap.transmit(self, field: Field) -> Field { field.scaled(1.0 - @fraction) }
 
 // The light that leaves it.
-pub fn Tap.output(self, field: Field) -> Field { share_of(field, @fraction) }
-
-fn share_of(field: Field, share: F64) -> Field {
-  Field { samples: field.samples.map(sample => sample * share.sqrt()) }
-}
+pub fn Tap.output(self, field: Field) -> Field { field.scaled(@fraction) }

@@ -1,0 +1,45 @@
+const valid = """
+  \{"wavelength_nm": 1550, "window_ps": 20, "samples": 256, "settling": \{"max_trips": 500}, "parts": [
+    \{"type": "amplifier", "length_m": 1, "beta2_ps2_per_km": 20, "gamma_per_w_km": 3,
+      "gain_db": 25, "saturation_pj": 40, "bandwidth_nm": 30},
+    \{"type": "fiber", "length_m": 4, "beta2_ps2_per_km": -22, "gamma_per_w_km": 1.3},
+    \{"type": "absorber", "depth": 0.3, "saturation_w": 50, "fixed_loss": 0.1},
+    \{"type": "tap", "fraction": 0.2},
+    \{"type": "filter", "bandwidth_nm": 12}
+  ]}
+  """
+
+fn complaint(from: Str, to: Str) -> Text {
+  _ = parse(valid.replace(from, to)) catch e { return "{e.path}: {e.reason}" }
+  "none"
+}
+
+test "reads each kind of part, in the listed order" {
+  design = parse(valid)
+  expect design.parts is [:amplifier(_), :fiber(_), :absorber(_), :tap(_), :filter(_)]
+  expect design.settling == Settling { max_trips: 500 }
+}
+
+test "says where a mistake is" {
+  expect complaint(`"length_m": 4`, `"length_m": 0`)
+    == "parts[1].length_m: must be a number above 0"
+  expect complaint(`"length_m": 1`, `"length_m": -1`)
+    == "parts[0].length_m: must be a number above 0"
+  expect complaint("-22", `"NaN"`) == "parts[1].beta2_ps2_per_km: must be a finite number"
+  expect complaint("0.2", "1") == "parts[3].fraction: must be above 0 and below 1"
+  expect complaint("0.1", "0.8") == "parts[2]: depth and fixed_loss add up to more than 1"
+  expect complaint("256", "300") == "samples: must be a power of two from 64 to 16777216"
+  expect complaint("500", "100") == "settling: max_trips must be more than hold_trips"
+  expect complaint("256", "8192").contains("the frequency window reaches zero")
+}
+
+test "a cavity has exactly one tap" {
+  (tap, filter) = (`"tap", "fraction": 0.2`, `"filter", "bandwidth_nm": 12`)
+  expect complaint(tap, filter) == "parts: must have exactly one tap"
+  expect complaint(filter, tap) == "parts: must have exactly one tap"
+}
+
+test "a misspelled setting isn't ignored" {
+  expect complaint("fixed_loss", "fixed_los").starts_with("parts[2].fixed_los:")
+  expect complaint(`"gain_db"`, `"beta3": 1, "gain_db"`).starts_with("parts[0].beta3:")
+}

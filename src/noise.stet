@@ -1,0 +1,34 @@
+// The burst of noise that a run starts from.
+import json { Json }
+import random
+import ./complex { Complex }
+import ./grid { Grid, nm_per_thz }
+import ./light { Field, Spectrum }
+import ./numbers { Positive }
+
+// The widths are at half of the average power. One that's left out is an eighth of its window.
+pub data Noise {
+  energy_pj: Positive = 1.0,
+  duration_ps: Positive? = none,
+  bandwidth_nm: Positive? = none,
+}
+
+pub Noise is Json
+
+pub fn Noise.burst(self, grid: Grid, seed: Int) -> Field {
+  duration_ps = @duration_ps else (grid.window_ps / 8.0)
+  bandwidth_thz =
+    @bandwidth_nm.map(nm => nm / nm_per_thz(grid.center_nm)) else (grid.window_thz() / 8.0)
+
+  // Each frequency has its own stream, so more samples in the same window don't change its draw.
+  colors = List.filled_by(grid.size, at => {
+    var rng = random.stream(seed, at - grid.size / 2)
+    Complex { re: rng.normal(), im: rng.normal() } * envelope(grid.offset_thz(at), bandwidth_thz)
+  })
+
+  var field = Spectrum { samples: colors }.into_field_unchecked(grid)
+  for at, edit sample in field.samples { sample = sample * envelope(grid.time_ps(at), duration_ps) }
+  field.scaled(@energy_pj / field.energy_pj(grid))
+}
+
+fn envelope(position: F64, width: F64) -> F64 { (-2.0 * (position / width).powi(2)).exp2() }
