@@ -15,11 +15,10 @@ pub Breathing is Json
 // quarter of the run to the fourth.
 const sustained_share = 0.9
 
-// The number of pulses, if it was the same all through the last quarter of the run.
-pub fn lasting_pulses(history: [Reading]) -> Int? {
-  recent = history.last_items(history.size / 4)
-  pulses = (try recent.last()).pulses
-  if recent.all(reading => reading.pulses == pulses) { pulses } else { none }
+// The fewest and the most pulses in the last quarter of the run.
+pub fn pulse_counts(history: [Reading]) -> (Int, Int)? {
+  counts = history.last_items(history.size / 4).map(reading => reading.pulses)
+  (try counts.min(), try counts.max())
 }
 
 pub fn breathing(history: [Reading], settling: Settling) -> Breathing? {

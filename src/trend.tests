@@ -30,15 +30,15 @@ test "ringing down, drifting, one jolt and tiny jitter aren't breathing" {
   expect not breathes(trip => 9.0 + 1e-5 * trip.cos())
 }
 
-test "a count lasts only if it stays the same for the last quarter" {
+test "pulses are counted over the last quarter" {
   var history = List.filled(40, Reading { energy_pj: 1.0, peak_w: 1.0, pulses: 2 })
   history[29].pulses = 3
-  expect lasting_pulses(history) == 2
+  expect pulse_counts(history) == (2, 2)
   history[30].pulses = 3
-  expect lasting_pulses(history) is none
+  expect pulse_counts(history) == (2, 3)
 }
 
 test "a very short run shows no trend" {
   history = List.filled(each(0..4), Reading { energy_pj: 1.0, peak_w: 1.0, pulses: 2 })
-  expect lasting_pulses(history) is none and breathing(history, Settling {}) is none
+  expect pulse_counts(history) is none and breathing(history, Settling {}) is none
 }

@@ -1,0 +1,84 @@
+// Sends noise around a cavity until it settles, dies away, reaches an edge or runs out of trips.
+import ./cavity { Cavity }
+import ./design { Design }
+import ./grid { frequency_thz }
+import ./hold { Hold, Settling, has_held_since }
+import ./light { Field, Invalid }
+import ./profile
+import ./snapshot { Snapshot }
+import ./trend { Breathing, Reading }
+
+const planck_pj_per_thz = 6.62607015e-10
+
+pub type Behavior =
+  | stable
+  | multiple(fewest: Int, most: Int, has_held: Bool)
+  | breathing(Breathing)
+  | collapsed
+  | unsettled
+
+// `output` is the last trip's, and `history` has a reading for each trip.
+pub data Finding { behavior: Behavior, output: Snapshot, history: List<Reading> }
+
+// An invalid run holds no light, so nothing can be reported from it.
+pub type Outcome = valid(Finding) | invalid(reason: Invalid, trip: Int)
+
+pub fn simulate(design: Design, pump: F64, seed: Int) -> Outcome {
+  cavity = design.cavity(pump)
+  grid = cavity.grid
+  var field = design.noise.burst(grid, seed)
+  var hold = Hold.new(design.settling), history = List<Reading>()
+  loop {
+    before_pj = field.energy_pj(grid)
+    (next, output) = advance(cavity, field) catch reason {
+      return :invalid(reason, history.size + 1)
+    }
+
+    field = next
+    history.push(Reading {
+      energy_pj: output.energy_pj,
+      peak_w: profile.peak(output.powers_w),
+      pulses: output.pulses,
+    })
+
+    has_held = hold.observe(output)
+    behavior: Behavior = if has_died(before_pj, field.energy_pj(grid), grid.center_nm) {
+      :collapsed
+    } else if has_held {
+      if output.pulses == 1 {
+        :stable
+      } else {
+        :multiple(output.pulses, output.pulses, has_held: true)
+      }
+    } else if history.size == design.settling.max_trips {
+      judge_trend(history, design.settling)
+    } else {
+      continue
+    }
+
+    return :valid(Finding { behavior, output, history })
+  }
+}
+
+// Makes one round trip, and lets the time window follow the light.
+fn advance(cavity: Cavity, take field: Field) -> (Field, Snapshot) {
+  trip = cavity.round_trip(field)
+  (trip.circulating.centered(cavity.grid), Snapshot.of(trip.output, cavity.grid))
+}
+
+// Less than one photon is left, and it isn't growing.
+fn has_died(before_pj: F64, after_pj: F64, wavelength_nm: F64) -> Bool {
+  after_pj <= before_pj and after_pj < planck_pj_per_thz * frequency_thz(wavelength_nm)
+}
+
+// A second pulse or an oscillation may last for hundreds of trips and then fade, so these are only
+// judged once every trip has been used.
+fn judge_trend(history: [Reading], settling: Settling) -> Behavior {
+  if trend.pulse_counts(history) is some((fewest, most)) and fewest >= 2 {
+    :multiple(fewest, most, has_held: false)
+  } else if trend.breathing(history, settling) is some(breathing) {
+    :breathing(breathing)
+  } else {
+    :unsettled
+  }
+}

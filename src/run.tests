@@ -1,0 +1,52 @@
+import ./lasers { quick_laser }
+
+fn finding_at(pump: F64, seed: Int = 1, max_trips: Int = 100) -> Finding {
+  laser = design.parse(quick_laser.replace(`"max_trips": 100`, "\"max_trips\": {max_trips}"))
+  :valid(finding) = simulate(laser, pump, seed) else panic("the run is valid")
+  finding
+}
+
+test "different noise grows into the same stable pulse" {
+  finding = finding_at(1.0, seed: each(1, 2))
+  expect finding.behavior == :stable
+  expect finding.output.energy_pj.is_near(74.4, 0.02)
+  expect finding.history[0].pulses > 2
+  for reading in finding.history.last_items(21) {
+    expect reading.pulses == 1 and reading.energy_pj.is_near(finding.output.energy_pj, 0.015)
+  }
+}
+
+test "a pulse that's one trip short of its hold isn't stable" {
+  needed = finding_at(1.0).history.size
+  expect finding_at(1.0, max_trips: needed).behavior == :stable
+  expect finding_at(1.0, max_trips: needed - 1).behavior == :unsettled
+}
+
+test "a weak pump lets the light die" { expect finding_at(each(0.0, 0.5)).behavior == :collapsed }
+
+test "a stronger pump makes it breathe, and then splits it" {
+  expect finding_at(1.25).behavior is :breathing(found) and found.period_trips == 2.0
+  expect finding_at(1.625).behavior == :multiple(3, 3, has_held: true)
+}
+
+test "light that spreads in time or in color invalidates the run" {
+  expect simulate(design.parse(quick_laser), 0.75, 1) is :invalid(:time_edge, _)
+  expect simulate(design.parse(quick_laser), 10.0, 1) is :invalid(:frequency_edge, _)
+}
+
+test "noise that starts at an edge gets no grace" {
+  var laser = design.parse(quick_laser)
+  laser.noise.duration_ps = 20.0
+  expect simulate(laser, 1.0, 1) == :invalid(:time_edge, 1)
+}
+
+test "less than a photon isn't dead while it's growing" {
+  expect has_died(1.3e-7, 1.2e-7, 1550.0) and has_died(0.0, 0.0, 1550.0)
+  expect not has_died(1e-8, 1.2e-7, 1550.0) and not has_died(1.0, 1.3e-7, 1550.0)
+}
+
+test "a pair that keeps moving is still a pair" {
+  history =
+    List.filled_by(40, trip => Reading { energy_pj: F64(5 + trip % 2), peak_w: 1.0, pulses: 2 })
+  expect judge_trend(history, Settling {}) == :multiple(2, 2, has_held: false)
+}
