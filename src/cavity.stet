@@ -2,7 +2,7 @@
 import json { Json }
 import ./fiber { Amplifier, Fiber, StepLimits }
 import ./grid { Grid }
-import ./light { Field }
+import ./light { Field, is_clear_of_edges }
 import ./optics { Absorber, Filter, Tap }
 
 pub type Part = fiber(Fiber) | amplifier(Amplifier) | filter(Filter) | absorber(Absorber) | tap(Tap)
@@ -31,6 +31,8 @@ pub fn Cavity.round_trip(self, take start: Field) -> Trip {
       or (last Cavity.visit returned leaving and identical(leaving, entering))
   }
 
+  claim if light.check_edges failed _ { fails }
+
   var field = start, output: Field? = none
   for part in @parts {
     if part is :tap(tap) { output = tap.output(field) }
@@ -41,6 +43,11 @@ pub fn Cavity.round_trip(self, take start: Field) -> Trip {
 }
 
 fn Cavity.visit(self, part: Part, take field: Field) -> Field {
+  // Light only leaves a part if it's clear of the edges of both windows.
+  claim if succeeds {
+    is_clear_of_edges(result.samples) and is_clear_of_edges(result.into_spectrum(@grid).samples)
+  }
+
   leaving = match part {
     :fiber(fiber) => fiber.transmit(field, @grid, @steps)
     :amplifier(amplifier) => amplifier.transmit(field, @grid, @steps, @pump)

@@ -90,6 +90,8 @@ fn Medium.new(fiber: Fiber, take gain: Gain?, grid: Grid) -> Medium {
 }
 
 fn Medium.propagate(self, take input: Field, grid: Grid, limits: StepLimits) -> Field {
+  claim if light.check_edges failed _ { fails }
+
   var peak_w = peak_power(input.samples), remaining_m = @length_m
   var spectrum = input.into_spectrum(grid)
   while remaining_m > 0.0 {

@@ -24,7 +24,16 @@ fn edge_power(samples: [Complex]) -> F64 {
   total_power(samples[..width]) + total_power(samples[samples.size - width..])
 }
 
+pub spec fn is_clear_of_edges(samples: [Complex]) -> Bool {
+  total = total_power(samples)
+  first = total_power(samples[..samples.size / 16])
+  last = total_power(samples[samples.size - samples.size / 16..])
+  total.is_finite() and first + last <= 1e-4 * total
+}
+
 fn check_edges(samples: [Complex], edge: Invalid) {
+  claim succeeds == is_clear_of_edges(samples)
+
   total = total_power(samples)
   if not total.is_finite() { fail Invalid.overflow }
   is_clear = edge_power(samples) <= max_edge_share * total
@@ -96,6 +105,8 @@ pub fn average(samples: [Complex], value_at: fn(Int) -> F64) -> F64? {
 // drifts then keeps its place and its shape. The window moves by at most an edge's width at a
 // time, so that no light can skip the edge and wrap around unseen.
 pub fn Field.centered(take self, grid: Grid) -> Field {
+  claim if check_edges failed _ { fails }
+
   var remaining_ps = average(@samples, at => grid.time_ps(at)) else return self
   if not remaining_ps.is_finite() { fail Invalid.overflow }
 

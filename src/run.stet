@@ -24,11 +24,35 @@ pub data Finding { behavior: Behavior, output: Snapshot, history: List<Reading> 
 pub type Outcome = valid(Finding) | invalid(reason: Invalid, trip: Int)
 
 pub fn simulate(design: Design, pump: F64, seed: Int) -> Outcome {
+  // A stable pulse is alone, is the last trip's output, and has held for the required trips.
+  claim if result is :valid(finding) and finding.behavior is :stable {
+    finding.output.pulses == 1
+      and any Hold.observe(judge, output) returned true {
+        identical(output, finding.output)
+          and judge.seen.size == advance.calls.size
+          and has_held_since(judge.seen, judge.seen.size - 1 - judge.held_trips, design.settling)
+      }
+  }
+
+  // Each trip's output is judged exactly once, so no trip is skipped or counted twice.
+  claim before Hold.observe(_, output) {
+    advance.calls.size == Hold.observe.calls.size + 1
+      and last advance returned trip
+      and identical(trip.1, output)
+  }
+
+  // A run is invalid exactly when one of its trips was, and no failed check of an edge is ignored.
+  claim (result is :invalid(_, _)) == advance failed _
+  claim if light.check_edges failed _ { result is :invalid(_, _) }
+
   cavity = design.cavity(pump)
   grid = cavity.grid
   var field = design.noise.burst(grid, seed)
   var hold = Hold.new(design.settling), history = List<Reading>()
   loop {
+    invariant hold.seen.size == advance.calls.size and identical(hold.settling, design.settling)
+    invariant advance.calls.size == Hold.observe.calls.size
+
     before_pj = field.energy_pj(grid)
     (next, output) = advance(cavity, field) catch reason {
       return :invalid(reason, history.size + 1)
