@@ -1,11 +1,11 @@
 // Sends noise around a cavity until it settles, dies away, reaches an edge or runs out of trips.
 import ./cavity { Cavity }
 import ./design { Design }
-import ./grid { frequency_thz }
+import ./grid { Grid, frequency_thz }
 import ./hold { Hold, Settling, has_held_since }
 import ./light { Field, Invalid }
 import ./profile
-import ./snapshot { Snapshot }
+import ./snapshot { Figures, Snapshot }
 import ./trend { Breathing, Reading }
 
 const planck_pj_per_thz = 6.62607015e-10
@@ -22,6 +22,38 @@ pub data Finding { behavior: Behavior, output: Snapshot, history: List<Reading> 
 
 // An invalid run holds no light, so nothing can be reported from it.
 pub type Outcome = valid(Finding) | invalid(reason: Invalid, trip: Int)
+
+pub fn Outcome.trips(self) -> Int {
+  match self {
+    :valid(finding) => finding.history.size
+    :invalid(_, trip) => trip
+  }
+}
+
+pub fn Outcome.verdict(self) -> Str {
+  claim (result == "stable") == (self is :valid(found) and found.behavior is :stable)
+  claim (result == "invalid") == (self is :invalid(_, _))
+
+  :valid(finding) = self else return "invalid"
+  match finding.behavior {
+    :stable => "stable"
+    :multiple(_, most, _) => if most == 2 { "double" } else { "multiple" }
+    :breathing(_) => "breathing"
+    :collapsed => "collapsed"
+    :unsettled => "unsettled"
+  }
+}
+
+pub fn Outcome.figures(self, grid: Grid) -> Figures? {
+  // Only a stable pulse has figures.
+  claim (result is not none) == (self is :valid(found) and found.behavior is :stable)
+
+  if self is :valid(finding) and finding.behavior is :stable {
+    finding.output.figures(grid)
+  } else {
+    none
+  }
+}
 
 pub fn simulate(design: Design, pump: F64, seed: Int) -> Outcome {
   // A stable pulse is alone, is the last trip's output, and has held for the required trips.

@@ -1,0 +1,61 @@
+// The reports that people read.
+import printf
+import ./design { Design }
+import ./light { Invalid }
+import ./run { Behavior, Outcome }
+import ./snapshot { Figures }
+
+pub fn of_run(design: Design, outcome: Outcome) -> Text {
+  var lines: List<Text> = ["{outcome.verdict()} on round trip {outcome.trips()}"]
+  match outcome {
+    :invalid(reason, _) => lines.push(advice(reason))
+    :valid(finding) => lines.push(explain(finding.behavior, design.settling.hold_trips))
+  }
+
+  if outcome.figures(design.grid()) is some(figures) { lines.push(data_sheet(figures)) }
+  lines.join("\n") + "\n"
+}
+
+table advice(reason: Invalid) -> Str {
+  :time_edge      => """
+    Light reached the edge of the time window. Raise window_ps and samples together.
+    If light fills any window, the cavity isn't forming a pulse.
+    """
+  :frequency_edge => "Light reached the edge of the frequency window. Raise samples."
+  :overflow       => "The numbers left the range that can be computed. Check the units in the cavity file."
+}
+
+fn explain(behavior: Behavior, hold_trips: Int) -> Text {
+  held = "held for {hold_trips.with_noun("trip", "trips")}"
+  match behavior {
+    :stable => "One pulse, whose shape and energy {held}."
+    :multiple(count, _, true) => "{count} pulses, whose shape and energy {held}."
+    :multiple(fewest, most, false) =>
+      "{count_range(fewest, most)} pulses, which were still changing when the trips ran out."
+    :breathing(found) => "The energy swings by {percent(found.energy_swing)} and the peak power by {percent(found.peak_swing)}, about every {found.period_trips.to_fixed(1)} trips."
+    :collapsed => "The light died away to less than one photon."
+    :unsettled => "The light was still changing when the trips ran out. Raise max_trips."
+  }
+}
+
+fn data_sheet(figures: Figures) -> Text {
+  """
+
+    duration        {figure(figures.duration_ps)} ps
+    energy          {figure(figures.energy_pj)} pJ
+    peak power      {figure(figures.peak_w)} W
+    pedestal        {percent(figures.pedestal_share)} of the energy
+    center          {figures.center_nm.to_fixed(2)} nm
+    bandwidth       {figure(figures.bandwidth_nm)} nm ({figure(figures.bandwidth_thz)} THz)
+    time-bandwidth  {figure(figures.time_bandwidth_product)}
+    """
+}
+
+fn count_range(fewest: Int, most: Int) -> Text {
+  if fewest == most { "{most}" } else { "{fewest} to {most}" }
+}
+
+fn percent(share: F64) -> Text { "{(100.0 * share).to_fixed(2)}%" }
+
+// Four significant digits.
+fn figure(value: F64) -> Text { printf.format_double(value, 'g', 4) }
