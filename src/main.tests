@@ -22,6 +22,7 @@ test "reports a stable pulse's duration, energy and spectrum" with scenarios {
     expect result.stdout.contains("\nenergy          74.4 pJ\n")
     expect result.stdout.contains("\nduration        0.35")
     expect result.stdout.contains("\nbandwidth       10.03 nm")
+    expect result.stdout.contains("\nSpectrum\n") and result.stdout.contains("  1550.00 nm  ")
   })
 }
 

@@ -10,23 +10,27 @@ const separating_dip = 0.75
 
 pub fn peak(powers: [F64]) -> F64 { powers.max() else panic("a profile has samples") }
 
-pub fn count_pulses(powers: [F64]) -> Int {
+pub fn count_pulses(powers: [F64]) -> Int { pulse_peaks(powers).size }
+
+// The peak power of each pulse, in order.
+pub fn pulse_peaks(powers: [F64]) -> List<F64> {
   faintest = faintest_pulse * peak(powers)
 
   // `extreme` is the highest power so far in this pulse, or the lowest since the last one.
-  var count = 0, is_in_pulse = false, extreme = 0.0
+  var peaks = List<F64>(), is_in_pulse = false, extreme = 0.0
   for power in powers {
-    if is_in_pulse {
-      is_in_pulse = power >= separating_dip * extreme
-    } else if power >= faintest and extreme < separating_dip * power {
-      is_in_pulse = true
-      count += 1
+    if not is_in_pulse {
+      is_in_pulse = power >= faintest and extreme < separating_dip * power
+    } else if power < separating_dip * extreme {
+      is_in_pulse = false
+      peaks.push(extreme)
     }
 
     extreme = if is_in_pulse { max(extreme, power) } else { min(extreme, power) }
   }
 
-  count
+  if is_in_pulse { peaks.push(extreme) }
+  peaks
 }
 
 // Positions between samples, counted from the first.

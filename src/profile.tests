@@ -8,6 +8,7 @@ test "counts the humps that are bright enough and far enough apart" {
   expect count_pulses([0.0, 100.0, 70.0, 100.0, 0.0]) == 2
   expect count_pulses([0.9, 0.0, 100.0, 0.0, 0.9]) == 1
   expect count_pulses([1.1, 0.0, 100.0, 0.0, 1.1]) == 3
+  expect pulse_peaks([1.0, 3.0, 0.0, 90.0, 80.0, 100.0, 1.0, 2.0]) == [3.0, 100.0, 2.0]
 }
 
 test "there are several pulses exactly when some dip has a pulse on each side" (levels: Levels) {

@@ -1,19 +1,43 @@
 // The reports that people read.
 import printf
 import ./design { Design }
+import ./grid { Grid }
 import ./light { Invalid }
+import ./plot
+import ./profile
 import ./run { Behavior, Outcome }
-import ./snapshot { Figures }
+import ./snapshot { Figures, Snapshot }
 
 pub fn of_run(design: Design, outcome: Outcome) -> Text {
+  grid = design.grid()
   var lines: List<Text> = ["{outcome.verdict()} on round trip {outcome.trips()}"]
   match outcome {
     :invalid(reason, _) => lines.push(advice(reason))
     :valid(finding) => lines.push(explain(finding.behavior, design.settling.hold_trips))
   }
 
-  if outcome.figures(design.grid()) is some(figures) { lines.push(data_sheet(figures)) }
+  if outcome.figures(grid) is some(figures) { lines.push(data_sheet(figures)) }
+  if outcome is :valid(finding) and finding.behavior is not :collapsed {
+    lines.push(picture(finding.output, grid))
+  }
+
   lines.join("\n") + "\n"
+}
+
+fn picture(output: Snapshot, grid: Grid) -> Text {
+  peaks = profile.pulse_peaks(output.powers_w).map(peak_w => figure(peak_w))
+  in_time = plot.draw(output.powers_w, at => {
+    time_ps = grid.time_ps(0) + at * grid.sample_ps()
+    "{time_ps.to_fixed(3)} ps".replace("-0.000", "0.000")
+  })
+
+  // Reversing the frequencies makes the wavelengths rise.
+  in_color = plot.draw(output.spectrum_pj_per_thz.reversed(), at => {
+    offset_thz = grid.offset_thz(grid.size - 1) - at * grid.sample_thz()
+    "{grid.wavelength_nm(offset_thz).to_fixed(2)} nm"
+  })
+
+  "\nPower on the last trip, peaking at {peaks.join(", ")} W\n{in_time}\n\nSpectrum\n{in_color}"
 }
 
 table advice(reason: Invalid) -> Str {
