@@ -9,6 +9,7 @@ pub data Settling {
   max_trips: Count = 2000,
   energy_tolerance: Fraction = 1e-4,
   shape_tolerance: Fraction = 1e-4,
+  faintest_pulse: Fraction = 0.01,  // As a share of the brightest pulse's peak power.
 } where hold_trips < max_trips, "max_trips must be more than hold_trips"
 
 pub Settling is Json

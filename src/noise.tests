@@ -9,7 +9,7 @@ test "a burst has its energy, and starts clear of the edges" (seed: Int) {
 
 test "a burst has many spikes, and depends on its seed" {
   burst = Noise {}.burst(test_grid(), 1)
-  expect count_pulses(burst.powers_w()) > 10
+  expect count_pulses(burst.powers_w(), 0.01) > 10
   expect mismatch(Noise {}.burst(test_grid(), 1), burst) == 0.0
   expect mismatch(Noise {}.burst(test_grid(), 2), burst) > 1.0
 }

@@ -1,20 +1,20 @@
 // Measures of a sampled curve of power, against time or frequency. Lengths are in samples.
 import math
 
-// A hump counts as a pulse if it has this share of the brightest one's peak power.
-const faintest_pulse = 0.01
-
 // Two humps are separate if the power between them falls below this share of the lower one's peak.
 // That's about Rayleigh's criterion.
 const separating_dip = 0.75
 
 pub fn peak(powers: [F64]) -> F64 { powers.max() else panic("a profile has samples") }
 
-pub fn count_pulses(powers: [F64]) -> Int { pulse_peaks(powers).size }
+pub fn count_pulses(powers: [F64], faintest_share: F64) -> Int {
+  pulse_peaks(powers, faintest_share).size
+}
 
-// The peak power of each pulse, in order.
-pub fn pulse_peaks(powers: [F64]) -> List<F64> {
-  faintest = faintest_pulse * peak(powers)
+// The peak power of each pulse, in order. A hump counts if it reaches `faintest_share` of the
+// highest.
+pub fn pulse_peaks(powers: [F64], faintest_share: F64) -> List<F64> {
+  faintest = faintest_share * peak(powers)
 
   // `extreme` is the highest power so far in this pulse, or the lowest since the last one.
   var peaks = List<F64>(), is_in_pulse = false, extreme = 0.0

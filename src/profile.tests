@@ -2,13 +2,13 @@ type Level = Int where 0 <= it <= 200
 type Levels = List<Level> where 1 <= it.size <= 12
 
 test "counts the humps that are bright enough and far enough apart" {
-  expect count_pulses([0.0, 0.0]) == 0
-  expect count_pulses([0.0, 5.0, 5.0, 5.0, 0.0]) == 1
-  expect count_pulses([0.0, 100.0, 80.0, 100.0, 0.0]) == 1
-  expect count_pulses([0.0, 100.0, 70.0, 100.0, 0.0]) == 2
-  expect count_pulses([0.9, 0.0, 100.0, 0.0, 0.9]) == 1
-  expect count_pulses([1.1, 0.0, 100.0, 0.0, 1.1]) == 3
-  expect pulse_peaks([1.0, 3.0, 0.0, 90.0, 80.0, 100.0, 1.0, 2.0]) == [3.0, 100.0, 2.0]
+  expect count_pulses([0.0, 0.0], 0.01) == 0
+  expect count_pulses([0.0, 5.0, 5.0, 5.0, 0.0], 0.01) == 1
+  expect count_pulses([0.0, 100.0, 80.0, 100.0, 0.0], 0.01) == 1
+  expect count_pulses([0.0, 100.0, 70.0, 100.0, 0.0], 0.01) == 2
+  expect count_pulses([0.9, 0.0, 100.0, 0.0, 0.9], 0.01) == 1
+  expect count_pulses([1.1, 0.0, 100.0, 0.0, 1.1], 0.01) == 3
+  expect pulse_peaks([1.0, 3.0, 0.0, 90.0, 80.0, 100.0, 1.0, 2.0], 0.01) == [3.0, 100.0, 2.0]
 }
 
 test "there are several pulses exactly when some dip has a pulse on each side" (levels: Levels) {
@@ -19,7 +19,7 @@ test "there are several pulses exactly when some dip has a pulse on each side" (
     if 100 * lower >= brightest and 4 * dip < 3 * lower { is_split = true }
   }
 
-  expect (count_pulses(levels.map(level => F64(level))) >= 2) == is_split
+  expect (count_pulses(levels.map(level => F64(level)), 0.01) >= 2) == is_split
 }
 
 test "a width is measured between the outermost crossings" {

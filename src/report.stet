@@ -18,14 +18,14 @@ pub fn of_run(design: Design, outcome: Outcome) -> Text {
 
   if outcome.figures(grid) is some(figures) { lines.push(data_sheet(figures)) }
   if outcome is :valid(finding) and finding.behavior is not :collapsed {
-    lines.push(picture(finding.output, grid))
+    lines.push(picture(finding.output, grid, design.settling.faintest_pulse))
   }
 
   lines.join("\n") + "\n"
 }
 
-fn picture(output: Snapshot, grid: Grid) -> Text {
-  peaks = profile.pulse_peaks(output.powers_w).map(peak_w => figure(peak_w))
+fn picture(output: Snapshot, grid: Grid, faintest_pulse: F64) -> Text {
+  peaks = profile.pulse_peaks(output.powers_w, faintest_pulse).map(peak_w => figure(peak_w))
   in_time = plot.draw(output.powers_w, at => {
     time_ps = grid.time_ps(0) + at * grid.sample_ps()
     "{time_ps.to_fixed(3)} ps".replace("-0.000", "0.000")

@@ -86,7 +86,7 @@ pub fn simulate(design: Design, pump: F64, seed: Int) -> Outcome {
     invariant advance.calls.size == Hold.observe.calls.size
 
     before_pj = field.energy_pj(grid)
-    (next, output) = advance(cavity, field) catch reason {
+    (next, output) = advance(cavity, field, design.settling) catch reason {
       return :invalid(reason, history.size + 1)
     }
 
@@ -117,9 +117,10 @@ pub fn simulate(design: Design, pump: F64, seed: Int) -> Outcome {
 }
 
 // Makes one round trip, and lets the time window follow the light.
-fn advance(cavity: Cavity, take field: Field) -> (Field, Snapshot) {
+fn advance(cavity: Cavity, take field: Field, settling: Settling) -> (Field, Snapshot) {
   trip = cavity.round_trip(field)
-  (trip.circulating.centered(cavity.grid), Snapshot.of(trip.output, cavity.grid))
+  output = Snapshot.of(trip.output, cavity.grid, settling.faintest_pulse)
+  (trip.circulating.centered(cavity.grid), output)
 }
 
 // Less than one photon is left, and it isn't growing.

@@ -11,14 +11,14 @@ pub data Snapshot {
   spectrum_pj_per_thz: List<F64>,
 }
 
-pub fn Snapshot.of(take output: Field, grid: Grid) -> Snapshot {
+pub fn Snapshot.of(take output: Field, grid: Grid, faintest_pulse: F64) -> Snapshot {
   field = output.centered(grid)
   energy_pj = field.energy_pj(grid)
   powers_w = field.powers_w()
   density = grid.sample_ps() / grid.sample_thz()
   Snapshot {
     energy_pj,
-    pulses: profile.count_pulses(powers_w),
+    pulses: profile.count_pulses(powers_w, faintest_pulse),
     powers_w,
     spectrum_pj_per_thz: field.into_spectrum(grid).samples.map(sample => sample.power() * density),
   }

@@ -3,7 +3,7 @@ import ./shapes { added, detuned, gaussian, sech, test_grid }
 test "a Gaussian pulse has the textbook's figures, wherever it is" {
   grid = test_grid()
   pulse = detuned(gaussian(grid, 50.0, 0.8, at_ps: each(0.0, 3.03)), grid, 1.0)
-  snapshot = Snapshot.of(pulse, grid)
+  snapshot = Snapshot.of(pulse, grid, 0.01)
   figures = snapshot.figures(grid)
   expect snapshot.pulses == 1
   expect figures.duration_ps.is_near(0.8, 0.002)
@@ -17,15 +17,16 @@ test "a Gaussian pulse has the textbook's figures, wherever it is" {
 
 test "so has a soliton" {
   grid = test_grid()
-  figures = Snapshot.of(sech(grid, 40.0, 0.5), grid).figures(grid)
+  figures = Snapshot.of(sech(grid, 40.0, 0.5), grid, 0.01).figures(grid)
   expect figures.duration_ps.is_near(0.8814, 0.002)
   expect figures.energy_pj.is_near(40.0, 1e-9)
   expect figures.time_bandwidth_product.is_near(0.3148, 0.001)
   expect figures.pedestal_share.is_near(0.0017, 0.0002)
 }
 
-test "two pulses are counted as two" {
+test "a second pulse is counted unless it's fainter than the designer cares about" {
   grid = test_grid()
   pair = added(gaussian(grid, 50.0, 0.8, at_ps: -2.0), gaussian(grid, 1.0, 0.8, at_ps: 2.0))
-  expect Snapshot.of(pair, grid).pulses == 2
+  expect Snapshot.of(pair, grid, 0.01).pulses == 2
+  expect Snapshot.of(pair, grid, 0.03).pulses == 1
 }
