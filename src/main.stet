@@ -7,18 +7,32 @@ import ./design { Design }
 import ./numbers { NonNegative }
 import ./report
 import ./run
+import ./sweep
 
 // Finds out whether a laser cavity forms a single pulse from noise.
 type Command =
   | run(cavity: cli.File, RunOptions)  // circulate noise, and report what it settles into
+  | map(cavity: cli.File, MapOptions)  // map the behavior against pump strength
 
 data RunOptions {
   pump: NonNegative = 1.0,  // multiplies each amplifier's gain_db
   seed: Int = 1,            // chooses the starting noise
 }
 
+data MapOptions {
+  from: NonNegative = 0.0,  // the weakest pump
+  to: NonNegative = 2.0,    // the strongest pump
+  points: Points = 9,       // how many pump strengths to try
+  seeds: Seeds = 3,         // how many bursts of noise to try at each
+} where from < to, "--from must be below --to"
+
+// Memory for a map's rows is set aside at the start, so a mistyped count is refused.
+type Points = Int where 2 <= it <= 1_000_000
+type Seeds = Int where 1 <= it <= 1_000_000
+
 Command is cli.Cli
 RunOptions is cli.Cli
+MapOptions is cli.Cli
 
 const invalid_run_code: u8 = 1
 const bad_input_code: u8 = 2
@@ -36,6 +50,7 @@ fn main() -> u8 {
 fn perform(command: Command) -> u8 {
   match command {
     :run(file, options) => run_once(load(file), options)
+    :map(file, options) => map_pumps(load(file), options)
   }
 }
 
@@ -43,6 +58,13 @@ fn run_once(laser: Design, options: RunOptions) -> u8 {
   outcome = run.simulate(laser, options.pump, options.seed)
   print(report.of_run(laser, outcome))
   if outcome is :invalid(_, _) { invalid_run_code } else { 0 }
+}
+
+fn map_pumps(laser: Design, options: MapOptions) -> u8 {
+  pumps = sweep.pumps_between(options.from, options.to, options.points)
+  levels = sweep.map(laser, pumps, options.seeds)
+  print(report.of_map(levels))
+  0
 }
 
 fn load(file: cli.File) -> Design {

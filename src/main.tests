@@ -55,3 +55,23 @@ test "bad input exits with 2, and says where it's wrong" with scenarios {
     expect run_command("run laser.json --pump -1").exit_code == 2
   })
 }
+
+test "maps behavior against pump strength" with scenarios {
+  with_tool(() => {
+    expect run_command("map laser.json --from 0.5 --to 1.25 --points 4 --seeds 1")
+      == CommandResult {
+        stdout: """
+          pump           seed  verdict    trips  details
+          0.5               1  collapsed     15
+          0.75              1  invalid       30  time edge
+          1                 1  stable        57  0.3594 ps, 74.4 pJ, 10.03 nm
+          1.25              1  breathing    100  peak swings 22.10% every 2.0 trips
+
+          Pumps that were stable from every seed: 1
+
+          """,
+      }
+
+    expect run_command("map laser.json --from 3").stderr.contains("--from must be below --to")
+  })
+}

@@ -7,6 +7,8 @@ import ./plot
 import ./profile
 import ./run { Behavior, Outcome }
 import ./snapshot { Figures, Snapshot }
+import ./summary { Summary }
+import ./sweep { Level }
 
 pub fn of_run(design: Design, outcome: Outcome) -> Text {
   grid = design.grid()
@@ -55,7 +57,7 @@ fn explain(behavior: Behavior, hold_trips: Int) -> Text {
     :stable => "One pulse, whose shape and energy {held}."
     :multiple(count, _, true) => "{count} pulses, whose shape and energy {held}."
     :multiple(fewest, most, false) =>
-      "{count_range(fewest, most)} pulses, which were still changing when the trips ran out."
+      "{range(fewest, most)} pulses, which were still changing when the trips ran out."
     :breathing(found) => "The energy swings by {percent(found.energy_swing)} and the peak power by {percent(found.peak_swing)}, about every {found.period_trips.to_fixed(1)} trips."
     :collapsed => "The light died away to less than one photon."
     :unsettled => "The light was still changing when the trips ran out. Raise max_trips."
@@ -75,8 +77,48 @@ fn data_sheet(figures: Figures) -> Text {
     """
 }
 
-fn count_range(fewest: Int, most: Int) -> Text {
-  if fewest == most { "{most}" } else { "{fewest} to {most}" }
+pub fn of_map(levels: [Level]) -> Text {
+  var lines: List<Text> = [map_row("pump", "seed", "verdict", "trips", "details")]
+  for level in levels {
+    for summary in level.runs {
+      lines.push(
+        map_row(
+          "{summary.pump}",
+          "{summary.seed}",
+          summary.verdict,
+          "{summary.trips}",
+          details(summary),
+        )
+      )
+    }
+  }
+
+  ranges = sweep.stable_ranges(levels).map(((low, high)) => range(low, high))
+  conclusion: Text = if ranges.is_empty() { "none" } else { ranges.join(", ") }
+  "{lines.join("\n")}\n\nPumps that were stable from every seed: {conclusion}\n"
+}
+
+fn map_row(pump: Str, seed: Str, verdict: Str, trips: Str, remark: Str) -> Text {
+  start = "{pump.pad_end(14)} {seed.pad_start(4)}"
+  "{start}  {verdict.pad_end(9)} {trips.pad_start(6)}  {remark}".trim_end()
+}
+
+fn details(summary: Summary) -> Text {
+  if summary.figures is some(pulse) {
+    "{figure(pulse.duration_ps)} ps, {figure(pulse.energy_pj)} pJ, {figure(pulse.bandwidth_nm)} nm"
+  } else if summary.pulses is some(pulses) {
+    "{range(pulses.fewest, pulses.most)} pulses, {if pulses.has_held { "steady" } else { "changing" }}"
+  } else if summary.breathing is some(found) {
+    "peak swings {percent(found.peak_swing)} every {found.period_trips.to_fixed(1)} trips"
+  } else if summary.reason is some(reason) {
+    reason.name.replace("_", " ")
+  } else {
+    ""
+  }
+}
+
+fn range<T: Equal + Shown>(low: T, high: T) -> Text {
+  if low == high { "{low}" } else { "{low} to {high}" }
 }
 
 fn percent(share: F64) -> Text { "{(100.0 * share).to_fixed(2)}%" }

@@ -1,0 +1,44 @@
+// One run in brief, without its samples.
+import ./grid { Grid }
+import ./light { Invalid }
+import ./run { Outcome }
+import ./snapshot { Figures }
+import ./trend { Breathing }
+
+pub data Pulses { fewest: Int, most: Int, has_held: Bool }
+
+// Each optional field is there only for its own verdict.
+pub data Summary {
+  pump: F64,
+  seed: Int,
+  verdict: Text,
+  trips: Int,
+  figures: Figures?,
+  pulses: Pulses? = none,
+  breathing: Breathing? = none,
+  reason: Invalid? = none,
+}
+
+pub fn Summary.of(outcome: Outcome, grid: Grid, pump: F64, seed: Int) -> Summary {
+  claim result.verdict == outcome.verdict()
+  claim (result.figures is not none) == (result.verdict == "stable")
+
+  var summary = Summary {
+    pump,
+    seed,
+    verdict: outcome.verdict(),
+    trips: outcome.trips(),
+    figures: outcome.figures(grid),
+  }
+
+  match outcome {
+    :invalid(reason, _) => summary.reason = reason
+    :valid(finding) => match finding.behavior {
+      :multiple(fewest, most, has_held) => summary.pulses = Pulses { fewest, most, has_held }
+      :breathing(breathing) => summary.breathing = breathing
+      :stable | :collapsed | :unsettled => {}
+    }
+  }
+
+  summary
+}

@@ -1,0 +1,46 @@
+// Maps a cavity's behavior against pump strength.
+import parallel
+import printf
+import ./design { Design }
+import ./run
+import ./summary { Summary }
+
+// The runs at one pump strength, for seeds 1, 2, 3 and so on.
+pub data Level { pump: F64, runs: List<Summary> }
+
+pub fn map(design: Design, pumps: [F64], seeds: Size) -> List<Level> {
+  grid = design.grid()
+  parallel.map(pumps, pump => Level {
+    pump,
+    runs: parallel.filled_by(
+      seeds,
+      at => Summary.of(run.simulate(design, pump, at + 1), grid, pump, at + 1),
+    ),
+  })
+}
+
+// Evenly spaced strengths, including both ends. They're rounded to 12 digits, so that a map says
+// 0.3 and not 0.30000000000000004, and a run with that pump repeats it exactly.
+pub fn pumps_between(low: F64, high: F64, points: Size) -> List<F64> {
+  require points >= 2
+
+  List.filled_by(points, at => {
+    pump = low + (high - low) * (F64(at) / F64(points - 1))
+    printf.format_double(pump, 'g', 12).to_float() else panic("a printed number reads back")
+  })
+}
+
+// Each unbroken stretch of levels at which every seed gave a stable pulse, as its first and last
+// pump.
+pub fn stable_ranges(levels: [Level]) -> List<(F64, F64)> {
+  var ranges = List<(F64, F64)>()
+  for stretch in levels.chunks_by(level => level.is_stable()) {
+    if stretch[0].is_stable() {
+      ranges.push((stretch[0].pump, stretch[stretch.size - 1].pump))
+    }
+  }
+
+  ranges
+}
+
+fn Level.is_stable(self) -> Bool { @runs.all(summary => summary.figures is not none) }
