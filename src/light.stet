@@ -1,6 +1,7 @@
 // The sampled light, against time or against frequency, and the watch on both windows' edges.
 //
 // The signs are those of Agrawal's Nonlinear Fiber Optics: a field is a sum of e^(-i omega t).
+import json { Json }
 import math { tau }
 import ./complex { Complex, rotation }
 import ./grid { Grid, edges_per_window }
@@ -13,6 +14,8 @@ pub data Spectrum { samples: List<Complex> }
 
 // Why a run can't be trusted.
 pub type Invalid = time_edge | frequency_edge | overflow
+
+pub Invalid is Json
 
 // Light has reached the edge once the two edges of a window hold more than this share of it.
 const max_edge_share = 1e-4

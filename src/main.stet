@@ -4,6 +4,7 @@ import io
 import scan
 import system
 import ./design { Design }
+import ./export
 import ./numbers { NonNegative }
 import ./report
 import ./run
@@ -17,6 +18,7 @@ type Command =
 data RunOptions {
   pump: NonNegative = 1.0,  // multiplies each amplifier's gain_db
   seed: Int = 1,            // chooses the starting noise
+  json: Bool,               // print JSON, with every sample of the pulse and its spectrum
 }
 
 data MapOptions {
@@ -24,6 +26,7 @@ data MapOptions {
   to: NonNegative = 2.0,    // the strongest pump
   points: Points = 9,       // how many pump strengths to try
   seeds: Seeds = 3,         // how many bursts of noise to try at each
+  json: Bool,               // print JSON
 } where from < to, "--from must be below --to"
 
 // Memory for a map's rows is set aside at the start, so a mistyped count is refused.
@@ -56,14 +59,19 @@ fn perform(command: Command) -> u8 {
 
 fn run_once(laser: Design, options: RunOptions) -> u8 {
   outcome = run.simulate(laser, options.pump, options.seed)
-  print(report.of_run(laser, outcome))
+  if options.json {
+    print(export.of_run(outcome, laser.grid(), options.pump, options.seed))
+  } else {
+    print(report.of_run(laser, outcome))
+  }
+
   if outcome is :invalid(_, _) { invalid_run_code } else { 0 }
 }
 
 fn map_pumps(laser: Design, options: MapOptions) -> u8 {
   pumps = sweep.pumps_between(options.from, options.to, options.points)
   levels = sweep.map(laser, pumps, options.seeds)
-  print(report.of_map(levels))
+  print(if options.json { export.of_map(levels) } else { report.of_map(levels) })
   0
 }
 

@@ -1,4 +1,5 @@
 // These tests run the real main on a simulated machine.
+import json
 import server/scenarios { CommandResult, run_command }
 import ./lasers { quick_laser }
 
@@ -73,5 +74,34 @@ test "maps behavior against pump strength" with scenarios {
       }
 
     expect run_command("map laser.json --from 3").stderr.contains("--from must be below --to")
+  })
+}
+
+test "JSON has the whole pulse and spectrum, and both add up to the energy" with scenarios {
+  with_tool(() => {
+    printed = run_command("run laser.json --json").stdout
+    record = json.parse(printed)
+    traces = record.at("traces")
+    energy_pj = record.at("figures").at("energy_pj").float()
+    expect record.at("verdict").text() == "stable" and energy_pj.is_near(74.4, 0.01)
+    expect (traces.at("power_w").decode<List<F64>>().sum() * 20.0 / 512.0).is_near(energy_pj, 1e-9)
+    expect (traces.at("spectrum_pj_per_thz").decode<List<F64>>().sum() / 20.0).is_near(
+      energy_pj,
+      1e-9,
+    )
+    expect traces.at("time_ps").item(0).float() == -10.0
+    expect traces.at("wavelength_nm").item(256).float().is_near(1550.0, 1e-9)
+    expect traces.at("history").item(56).at("energy_pj").float() == energy_pj
+  })
+}
+
+test "JSON has no light for an invalid run" with scenarios {
+  with_tool(() => {
+    invalid = `{"pump":10,"seed":1,"verdict":"invalid","trips":2,"reason":"frequency_edge"}`
+    collapsed = `{"pump":0.5,"seed":1,"verdict":"collapsed","trips":15}`
+    expect run_command("run laser.json --pump 10 --json")
+      == CommandResult { exit_code: 1, stdout: "{invalid}\n" }
+    expect run_command("map laser.json --from 0.5 --to 10 --points 2 --seeds 1 --json")
+      == CommandResult { stdout: "[{collapsed},{invalid}]\n" }
   })
 }

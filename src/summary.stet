@@ -1,4 +1,5 @@
 // One run in brief, without its samples.
+import json { Json }
 import ./grid { Grid }
 import ./light { Invalid }
 import ./run { Outcome }
@@ -18,6 +19,8 @@ pub data Summary {
   breathing: Breathing? = none,
   reason: Invalid? = none,
 }
+
+pub Summary is Json
 
 pub fn Summary.of(outcome: Outcome, grid: Grid, pump: F64, seed: Int) -> Summary {
   claim result.verdict == outcome.verdict()
