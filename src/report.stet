@@ -27,7 +27,7 @@ pub fn of_run(design: Design, outcome: Outcome) -> Text {
 }
 
 fn picture(output: Snapshot, grid: Grid, faintest_pulse: F64) -> Text {
-  peaks = profile.pulse_peaks(output.powers_w, faintest_pulse).map(peak_w => figure(peak_w))
+  peaks = list_peaks(profile.pulse_peaks(output.powers_w, faintest_pulse))
   in_time = plot.draw(output.powers_w, at => {
     time_ps = grid.time_ps(0) + at * grid.sample_ps()
     "{time_ps.to_fixed(3)} ps".replace("-0.000", "0.000")
@@ -39,8 +39,20 @@ fn picture(output: Snapshot, grid: Grid, faintest_pulse: F64) -> Text {
     "{grid.wavelength_nm(offset_thz).to_fixed(2)} nm"
   })
 
-  "\nPower on the last trip, peaking at {peaks.join(", ")} W\n{in_time}\n\nSpectrum\n{in_color}"
+  "\nPower on the last trip, {peaks}\n{in_time}\n\nSpectrum\n{in_color}"
 }
+
+// Noisy light can have thousands of peaks, so only a few are listed one by one.
+fn list_peaks(peaks_w: [F64]) -> Text {
+  if peaks_w.size > 5 {
+    return "with {peaks_w.size} peaks of up to {figure(profile.peak(peaks_w))} W"
+  }
+
+  "peaking at {peaks_w.map(peak_w => figure(peak_w)).join(", ")} W"
+}
+
+expect list_peaks([4.5, 423.44]) == "peaking at 4.5, 423.4 W"
+expect list_peaks([1.0, 2.0, 9.0, 1.0, 2.0, 3.0]) == "with 6 peaks of up to 9 W"
 
 table advice(reason: Invalid) -> Str {
   :time_edge      => """
@@ -60,7 +72,7 @@ fn explain(behavior: Behavior, hold_trips: Int) -> Text {
       "{range(fewest, most)} pulses, which were still changing when the trips ran out."
     :breathing(found) => "The energy swings by {percent(found.energy_swing)} and the peak power by {percent(found.peak_swing)}, about every {found.period_trips.to_fixed(1)} trips."
     :collapsed => "The light died away to less than one photon."
-    :unsettled => "The light was still changing when the trips ran out. Raise max_trips."
+    :unsettled => "The light was still changing when the trips ran out. More may settle it."
   }
 }
 
