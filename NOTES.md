@@ -18,3 +18,20 @@
    figures for a pulse.
 5. The figures are what the physics gives, and only an amplifier ever adds energy.
 6. The same cavity, pump and seed give the same answer, in a map or in a run of its own.
+
+## Other rules that a user would notice
+- After each trip the time window is centered on the light, so a pulse that only drifts is stable.
+  Light that this moves to an edge invalidates the run.
+- Shape means power against time and against frequency. A pulse's overall phase may turn.
+- Two humps are two pulses if the power between them falls below three quarters of the lower one.
+  So side lobes above `faintest_pulse` count. A smooth pedestal doesn't, and is reported as the
+  share of the energy that's more than two durations from the pulse's middle.
+- Breathing needs two rises in the run's last quarter, with at least 90% of the swing of the quarter
+  before. It may be irregular, and the period is an average. Light that's in several pieces all
+  through that quarter is double or multiple, even if it oscillates.
+- A width runs between the outermost half-maximum points, and a spectrum's center is midway.
+- An amplifier's band is centered on the cavity's wavelength.
+- A map uses seeds 1, 2, 3 and so on, rounds its pumps to 12 digits, prints when every run has
+  ended, and exits with 0 even if some were invalid.
+- A cavity file is refused if it has an unknown field, if its frequency window reaches zero, or if
+  `samples` is outside 64 to 16,777,216. The most take about 1.5 GB for each run in progress.
