@@ -25,10 +25,14 @@ pub fn Cavity.round_trip(self, take start: Field) -> Trip {
 
   claim if succeeds { Cavity.visit.calls.size == @parts.size }
 
-  // Each part gets the light that left the one before it.
+  // Each part gets the light that left the one before it, and the last one's goes around again.
   claim before Cavity.visit(_, _, entering) {
-    Cavity.visit never called
+    (Cavity.visit never called and identical(entering, old start))
       or (last Cavity.visit returned leaving and identical(leaving, entering))
+  }
+
+  claim if succeeds {
+    last Cavity.visit returned leaving and identical(leaving, result.circulating)
   }
 
   claim if light.check_edges failed _ { fails }

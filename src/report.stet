@@ -70,7 +70,11 @@ fn explain(behavior: Behavior, hold_trips: Int) -> Text {
     :multiple(count, _, true) => "{count} pulses, whose shape and energy {held}."
     :multiple(fewest, most, false) =>
       "{range(fewest, most)} pulses, which were still changing when the trips ran out."
-    :breathing(found) => "The energy swings by {percent(found.energy_swing)} and the peak power by {percent(found.peak_swing)}, about every {found.period_trips.to_fixed(1)} trips."
+    :breathing(found) => {
+      (energy, peak) = (percent(found.energy_swing), percent(found.peak_swing))
+      period = found.period_trips.to_fixed(1)
+      "The energy swings by {energy} and the peak power by {peak}, about every {period} trips."
+    }
     :collapsed => "The light died away to less than one photon."
     :unsettled => "The light was still changing when the trips ran out. More may settle it."
   }

@@ -118,6 +118,8 @@ pub fn simulate(design: Design, pump: F64, seed: Int) -> Outcome {
 
 // Makes one round trip, and lets the time window follow the light.
 fn advance(cavity: Cavity, take field: Field, settling: Settling) -> (Field, Snapshot) {
+  claim if succeeds { Cavity.round_trip.calls.size == 1 }
+
   trip = cavity.round_trip(field)
   output = Snapshot.of(trip.output, cavity.grid, settling.faintest_pulse)
   (trip.circulating.centered(cavity.grid), output)
