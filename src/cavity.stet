@@ -61,6 +61,6 @@ fn Cavity.visit(self, part: Part, take field: Field) -> Field {
   }
 
   // An absorber makes new colors too, so both windows are checked after every kind of part.
-  _ = (copy leaving).into_spectrum(@grid)
+  leaving.check_both_windows(@grid)
   leaving
 }

@@ -46,6 +46,14 @@ fn check_edges(samples: [Complex], edge: Invalid) {
 pub fn Field.check(self) { check_edges(@samples, :time_edge) }
 pub fn Spectrum.check(self) { check_edges(@samples, :frequency_edge) }
 
+pub fn Field.check_both_windows(self, grid: Grid) {
+  claim if succeeds {
+    is_clear_of_edges(@samples) and is_clear_of_edges(@into_spectrum(grid).samples)
+  }
+
+  _ = (copy self).into_spectrum(grid)
+}
+
 pub fn Field.energy_pj(self, grid: Grid) -> F64 { total_power(@samples) * grid.sample_ps() }
 pub fn Spectrum.energy_pj(self, grid: Grid) -> F64 { total_power(@samples) * grid.sample_ps() }
 pub fn Field.powers_w(self) -> List<F64> { @samples.map(sample => sample.power()) }

@@ -3,7 +3,7 @@ import json { Json }
 import random
 import ./complex { Complex }
 import ./grid { Grid, nm_per_thz }
-import ./light { Field, Spectrum }
+import ./light { Field, Spectrum, is_clear_of_edges }
 import ./numbers { Positive }
 
 // The widths are at half of the average power. One that's left out is an eighth of its window.
@@ -16,6 +16,11 @@ pub data Noise {
 pub Noise is Json
 
 pub fn Noise.burst(self, grid: Grid, seed: Int) -> Field {
+  // Noise gets no grace. It's checked here, since a cavity's first part might dim its edges.
+  claim if succeeds {
+    is_clear_of_edges(result.samples) and is_clear_of_edges(result.into_spectrum(grid).samples)
+  }
+
   duration_ps = @duration_ps else (grid.window_ps / 8.0)
   bandwidth_thz =
     @bandwidth_nm.map(nm => nm / nm_per_thz(grid.center_nm)) else (grid.window_thz() / 8.0)
@@ -28,7 +33,9 @@ pub fn Noise.burst(self, grid: Grid, seed: Int) -> Field {
 
   var field = Spectrum { samples: colors }.into_field_unchecked(grid)
   for at, edit sample in field.samples { sample = sample * envelope(grid.time_ps(at), duration_ps) }
-  field.scaled(@energy_pj / field.energy_pj(grid))
+  burst = field.scaled(@energy_pj / field.energy_pj(grid))
+  burst.check_both_windows(grid)
+  burst
 }
 
 fn envelope(position: F64, width: F64) -> F64 { (-2.0 * (position / width).powi(2)).exp2() }

@@ -4,6 +4,7 @@ import ./design { Design }
 import ./grid { Grid, frequency_thz }
 import ./hold { Hold, Settling, has_held_since }
 import ./light { Field, Invalid }
+import ./noise { Noise }
 import ./profile
 import ./snapshot { Figures, Snapshot }
 import ./trend { Breathing, Reading }
@@ -73,13 +74,13 @@ pub fn simulate(design: Design, pump: F64, seed: Int) -> Outcome {
       and identical(trip.1, output)
   }
 
-  // A run is invalid exactly when one of its trips was, and no failed check of an edge is ignored.
-  claim (result is :invalid(_, _)) == advance failed _
+  // A run is invalid exactly when its noise or a trip was, and no failed edge check is ignored.
+  claim (result is :invalid(_, _)) == (Noise.burst failed _ or advance failed _)
   claim if light.check_edges failed _ { result is :invalid(_, _) }
 
   cavity = design.cavity(pump)
   grid = cavity.grid
-  var field = design.noise.burst(grid, seed)
+  var field = design.noise.burst(grid, seed) catch reason { return :invalid(reason, 1) }
   var hold = Hold.new(design.settling), history = List<Reading>()
   loop {
     invariant hold.seen.size == advance.calls.size and identical(hold.settling, design.settling)

@@ -40,6 +40,16 @@ test "noise that starts at an edge gets no grace" {
   expect simulate(laser, 1.0, 1) == :invalid(:time_edge, 1)
 }
 
+test "nor does it if the first part would dim the edges" {
+  var laser = design.parse(quick_laser)
+  laser.parts = laser.parts[3..] + laser.parts[..3]
+  laser.noise.energy_pj = 1000.0
+  laser.noise.duration_ps = 6.0
+  laser.noise.bandwidth_nm = 3.0
+  expect laser.parts[0] is :absorber(_)
+  expect simulate(laser, 1.0, 4) is :invalid(:time_edge, 1)
+}
+
 test "less than a photon isn't dead while it's growing" {
   expect has_died(1.3e-7, 1.2e-7, 1550.0) and has_died(0.0, 0.0, 1550.0)
   expect not has_died(1e-8, 1.2e-7, 1550.0) and not has_died(1.0, 1.3e-7, 1550.0)
