@@ -123,12 +123,21 @@ fn advance(cavity: Cavity, take field: Field, settling: Settling) -> (Field, Sna
 
   trip = cavity.round_trip(field)
   output = Snapshot.of(trip.output, cavity.grid, settling.faintest_pulse)
-  (trip.circulating.centered(cavity.grid), output)
+  next = trip.circulating.centered(cavity.grid)
+
+  // A dark output is only believed of a dark cavity.
+  if output.has_underflowed() and next.energy_pj(cavity.grid) >= photon_pj(cavity.grid.center_nm) {
+    fail Invalid.overflow
+  }
+
+  (next, output)
 }
+
+fn photon_pj(wavelength_nm: F64) -> F64 { planck_pj_per_thz * frequency_thz(wavelength_nm) }
 
 // Less than one photon is left, and it isn't growing.
 fn has_died(before_pj: F64, after_pj: F64, wavelength_nm: F64) -> Bool {
-  after_pj <= before_pj and after_pj < planck_pj_per_thz * frequency_thz(wavelength_nm)
+  after_pj <= before_pj and after_pj < photon_pj(wavelength_nm)
 }
 
 // A second pulse or an oscillation may last for hundreds of trips and then fade, so these are only

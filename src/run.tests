@@ -1,4 +1,5 @@
 import ./lasers { quick_laser }
+import ./optics { Absorber }
 
 fn finding_at(pump: F64, seed: Int = 1, max_trips: Int = 100) -> Finding {
   laser = design.parse(quick_laser.replace(`"max_trips": 100`, "\"max_trips\": {max_trips}"))
@@ -48,6 +49,21 @@ test "nor does it if the first part would dim the edges" {
   laser.noise.bandwidth_nm = 3.0
   expect laser.parts[0] is :absorber(_)
   expect simulate(laser, 1.0, 4) is :invalid(:time_edge, 1)
+}
+
+test "a spectrum that overflows invalidates the run" {
+  var laser = design.parse(quick_laser)
+  laser.window_ps = each(1e200, 1.7e308)
+  expect simulate(laser, 1.0, 1) is :invalid(:overflow, 1)
+}
+
+test "so does an output that underflows, unless the cavity is dark too" {
+  faint = design.parse(quick_laser.replace(`"fraction": 0.5`, `"fraction": 1e-320`))
+  expect simulate(faint, 0.75, 1) is :invalid(:overflow, 1)
+
+  var blocked = design.parse(quick_laser)
+  blocked.parts.insert(0, :absorber(Absorber { depth: 0.0, saturation_w: 1.0, fixed_loss: 1.0 }))
+  expect simulate(blocked, 1.0, 1) is :valid(finding) and finding.behavior == :collapsed
 }
 
 test "less than a photon isn't dead while it's growing" {

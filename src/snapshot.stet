@@ -1,7 +1,8 @@
 // The light that left the tap on one round trip, as instruments would see it.
 import json { Json }
+import math
 import ./grid { Grid, nm_per_thz }
-import ./light { Field }
+import ./light { Field, Invalid }
 import ./profile
 
 pub data Snapshot {
@@ -16,12 +17,22 @@ pub fn Snapshot.of(take output: Field, grid: Grid, faintest_pulse: F64) -> Snaps
   energy_pj = field.energy_pj(grid)
   powers_w = field.powers_w()
   density = grid.sample_ps() / grid.sample_thz()
+  spectrum_pj_per_thz = field.into_spectrum(grid).samples.map(sample => sample.power() * density)
+  is_finite = energy_pj.is_finite() and math.sum(spectrum_pj_per_thz).is_finite()
+  if not is_finite { fail Invalid.overflow }
+
   Snapshot {
     energy_pj,
     pulses: profile.count_pulses(powers_w, faintest_pulse),
     powers_w,
-    spectrum_pj_per_thz: field.into_spectrum(grid).samples.map(sample => sample.power() * density),
+    spectrum_pj_per_thz,
   }
+}
+
+// This close to the smallest F64, samples lose their digits, and a second pulse could round to 0.
+pub fn Snapshot.has_underflowed(self) -> Bool {
+  least = min(@energy_pj, min(profile.peak(@powers_w), profile.peak(@spectrum_pj_per_thz)))
+  least < F64.smallest_normal() / F64.epsilon()
 }
 
 // The figures for a data sheet. Widths are full widths at half maximum.
