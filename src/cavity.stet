@@ -35,6 +35,14 @@ pub fn Cavity.round_trip(self, take start: Field) -> Trip {
     last Cavity.visit returned leaving and identical(leaving, result.circulating)
   }
 
+  // The output is the tap's share of the light that reached the tap.
+  claim if succeeds {
+    any Cavity.visit(_, part, entering) returned _ {
+      part is :tap(tap) and identical(result.output, tap.output(entering))
+    }
+  }
+
+  claim before Cavity.visit(cavity) { identical(cavity, self) }
   claim if light.check_edges failed _ { fails }
 
   var field = start, output: Field? = none
@@ -47,6 +55,17 @@ pub fn Cavity.round_trip(self, take start: Field) -> Trip {
 }
 
 fn Cavity.visit(self, part: Part, take field: Field) -> Field {
+  // The part itself acts on the light, once, with this cavity's grid, steps and pump.
+  claim if succeeds {
+    identical(result, match part {
+      :fiber(fiber) => fiber.transmit(old field, @grid, @steps)
+      :amplifier(amplifier) => amplifier.transmit(old field, @grid, @steps, @pump)
+      :filter(filter) => filter.transmit(old field, @grid)
+      :absorber(absorber) => absorber.transmit(old field, @grid)
+      :tap(tap) => tap.transmit(old field)
+    })
+  }
+
   // Light only leaves a part if it's clear of the edges of both windows.
   claim if succeeds {
     is_clear_of_edges(result.samples) and is_clear_of_edges(result.into_spectrum(@grid).samples)

@@ -31,5 +31,9 @@ pub fn parse(source: [u8]) -> Design { json.decode_strict<Design>(source) }
 pub fn Design.grid(self) -> Grid { Grid.new(@samples, @window_ps, @wavelength_nm) }
 
 pub fn Design.cavity(self, pump: F64) -> Cavity {
+  // The parts stay as they were listed.
+  claim identical(result.parts, @parts) and identical(result.steps, @steps)
+  claim identical(result.pump, pump) and identical(result.grid, @grid())
+
   Cavity { parts: @parts, grid: @grid(), steps: @steps, pump }
 }

@@ -67,6 +67,17 @@ pub fn simulate(design: Design, pump: F64, seed: Int) -> Outcome {
       }
   }
 
+  // Every trip is made in the designer's cavity, at this pump, and measured by their settings.
+  claim before advance(used, _, settling) {
+    identical(used, design.cavity(pump)) and identical(settling, design.settling)
+  }
+
+  // The first trip starts from this seed's noise, and each other from where the last one ended.
+  claim before advance(_, start) {
+    (advance never called and identical(start, design.noise.burst(design.grid(), seed)))
+      or (last advance returned trip and identical(trip.0, start))
+  }
+
   // Each trip's output is judged exactly once, so no trip is skipped or counted twice.
   claim before Hold.observe(_, output) {
     advance.calls.size == Hold.observe.calls.size + 1
@@ -120,6 +131,16 @@ pub fn simulate(design: Design, pump: F64, seed: Int) -> Outcome {
 // Makes one round trip, and lets the time window follow the light.
 fn advance(cavity: Cavity, take field: Field, settling: Settling) -> (Field, Snapshot) {
   claim if succeeds { Cavity.round_trip.calls.size == 1 }
+  claim before Cavity.round_trip(used, start) {
+    identical(used, cavity) and identical(start, old field)
+  }
+
+  // What stayed in the cavity goes on, and what left by the tap is measured.
+  claim if succeeds {
+    last Cavity.round_trip returned trip
+      and identical(result.0, trip.circulating.centered(cavity.grid))
+      and identical(result.1, Snapshot.of(trip.output, cavity.grid, settling.faintest_pulse))
+  }
 
   trip = cavity.round_trip(field)
   output = Snapshot.of(trip.output, cavity.grid, settling.faintest_pulse)

@@ -30,6 +30,18 @@ test "a stronger pump makes it breathe, and then splits it" {
   expect finding_at(1.625).behavior == :multiple(3, 3, has_held: true)
 }
 
+test "side lobes count as pulses if they reach the file's faintest_pulse" {
+  // At a pump of 1 they have 0.38% of the peak power, and at 1.625 they have 1.09%.
+  three = Behavior.multiple(3, 3, has_held: true)
+  (pump, faintest_pulse, expected) =
+    each((1.0, 0.004, Behavior.stable), (1.0, 0.003, three), (1.625, 0.012, Behavior.stable))
+  laser = design.parse(
+    quick_laser.replace(`"max_trips"`, "\"faintest_pulse\": {faintest_pulse}, \"max_trips\"")
+  )
+
+  expect simulate(laser, pump, 1) is :valid(finding) and finding.behavior == expected
+}
+
 test "light that spreads in time or in color invalidates the run" {
   expect simulate(design.parse(quick_laser), 0.75, 1) is :invalid(:time_edge, _)
   expect simulate(design.parse(quick_laser), 10.0, 1) is :invalid(:frequency_edge, _)

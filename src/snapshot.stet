@@ -13,6 +13,22 @@ pub data Snapshot {
 }
 
 pub fn Snapshot.of(take output: Field, grid: Grid, faintest_pulse: F64) -> Snapshot {
+  // Every measurement is of this light, once it's centered.
+  claim if succeeds {
+    seen = (old output).centered(grid)
+    colors = seen.into_spectrum(grid).samples
+    identical(result.energy_pj, seen.energy_pj(grid))
+      and identical(result.powers_w, seen.samples.map(sample => sample.power()))
+      and identical(
+        result.spectrum_pj_per_thz,
+        colors.map(sample => sample.power() * (grid.sample_ps() / grid.sample_thz())),
+      )
+  }
+
+  claim if succeeds {
+    result.pulses == profile.count_pulses(result.powers_w, faintest_pulse)
+  }
+
   field = output.centered(grid)
   energy_pj = field.energy_pj(grid)
   powers_w = field.powers_w()
