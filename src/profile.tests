@@ -22,6 +22,33 @@ test "there are several pulses exactly when some dip has a pulse on each side" (
   expect (count_pulses(levels.map(level => F64(level)), 0.01) >= 2) == is_split
 }
 
+// The most humps that can be picked out in order, each with a deep enough dip since the one before.
+fn most_humps(levels: [Level], percent: Int) -> Int {
+  brightest = levels.max() else panic("there are levels")
+  var ending_at = List<Int>()
+  for late, level in levels {
+    var most = 0
+    if level > 0 and 100 * level >= percent * brightest {
+      most = 1
+      for early, humps in ending_at {
+        if humps > 0 and levels[early..late].any(dip => 4 * dip < 3 * min(levels[early], level)) {
+          most = max(most, humps + 1)
+        }
+      }
+    }
+
+    ending_at.push(most)
+  }
+
+  ending_at.max() else panic("there are levels")
+}
+
+test "the count is the most separate humps that can be picked out" (levels: Levels) {
+  percent = each(1, 25, 50)
+  expect count_pulses(levels.map(level => F64(level)), F64(percent) / 100.0)
+    == most_humps(levels, percent)
+}
+
 test "a width is measured between the outermost crossings" {
   expect span_above([0.0, 8.0, 0.0], 0.5) == Span { start: 0.5, end: 1.5 }
   expect span_above([0.0, 8.0, 1.0, 5.0, 1.0], 0.5) == Span { start: 0.5, end: 3.25 }

@@ -67,6 +67,11 @@ pub fn simulate(design: Design, pump: F64, seed: Int) -> Outcome {
       }
   }
 
+  // Two pulses are never passed off as one.
+  claim if result is :valid(finding) and finding.behavior is :stable {
+    not profile.has_two_pulses(finding.output.powers_w, design.settling.faintest_pulse)
+  }
+
   // Every trip is made in the designer's cavity, at this pump, and measured by their settings.
   claim before advance(used, _, settling) {
     identical(used, design.cavity(pump)) and identical(settling, design.settling)

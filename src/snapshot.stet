@@ -29,6 +29,10 @@ pub fn Snapshot.of(take output: Field, grid: Grid, faintest_pulse: F64) -> Snaps
     result.pulses == profile.count_pulses(result.powers_w, faintest_pulse)
   }
 
+  claim if succeeds {
+    (result.pulses >= 2) == profile.has_two_pulses(result.powers_w, faintest_pulse)
+  }
+
   field = output.centered(grid)
   energy_pj = field.energy_pj(grid)
   powers_w = field.powers_w()
