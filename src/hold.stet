@@ -1,7 +1,7 @@
 // Decides when the output has stopped changing.
 import json { Json }
 import ./numbers { Count, Fraction }
-import ./profile { shape_change }
+import ./profile { shape_change, share_change }
 import ./snapshot { Snapshot }
 
 pub data Settling {
@@ -16,11 +16,28 @@ pub Settling is Json
 
 pub spec fn is_unchanged(earlier: Snapshot, later: Snapshot, settling: Settling) -> Bool {
   later.pulses == earlier.pulses
+    and later.powers_w.size == earlier.powers_w.size
+    and later.spectrum_pj_per_thz.size == earlier.spectrum_pj_per_thz.size
     and (later.energy_pj - earlier.energy_pj).abs() <= settling.energy_tolerance * earlier.energy_pj
     and shape_change(earlier.powers_w, later.powers_w) is some(in_time)
     and in_time <= settling.shape_tolerance
     and shape_change(earlier.spectrum_pj_per_thz, later.spectrum_pj_per_thz) is some(in_color)
     and in_color <= settling.shape_tolerance
+}
+
+// Between two trips that count as alike, no moment and no color has gained or lost more of the
+// energy than twice the tolerance.
+pub proof fn no_change_is_overlooked(earlier: Snapshot, later: Snapshot, settling: Settling) {
+  require is_unchanged(earlier, later, settling)
+
+  claim every at in 0..later.powers_w.size {
+    share_change(earlier.powers_w, later.powers_w, at) / 2.0 <= settling.shape_tolerance
+  }
+
+  claim every at in 0..later.spectrum_pj_per_thz.size {
+    share_change(earlier.spectrum_pj_per_thz, later.spectrum_pj_per_thz, at) / 2.0
+      <= settling.shape_tolerance
+  }
 }
 
 // Every trip after `start` was like that one, and there have been enough of them.
@@ -43,7 +60,7 @@ pub type Hold {
       and identical(reference, @seen[start])
       and every later in start + 1..@seen.size { is_unchanged(reference, @seen[later], @settling) }
   } else {
-    @held_trips == 0
+    @held_trips == 0 and @seen.size == 0
   }
 
 pub fn Hold.new(settling: Settling) -> Hold { Hold { settling } }
@@ -52,6 +69,12 @@ pub fn Hold.new(settling: Settling) -> Hold { Hold { settling } }
 pub fn Hold.observe(edit self, output: Snapshot) -> Bool {
   claim identical(@seen, old @seen + [output]) and identical(@settling, old @settling)
   claim result == has_held_since(@seen, @seen.size - 1 - @held_trips, @settling)
+
+  // The wait only starts again if the output has changed.
+  claim if (old @seen).size > 0
+      and is_unchanged((old @seen)[(old @seen).size - 1 - old @held_trips], output, @settling) {
+    @held_trips == old @held_trips + 1
+  }
 
   @seen = proof_only(@seen + [output])
   if @reference is some(reference) and @settling.accepts(reference, output) {

@@ -1,6 +1,7 @@
-// What `pulse_peaks` knows about the samples before `at`, at each stage of its search.
+// The invariants and lemmas for the claims in profile.stet.
 part of profile
 
+// These three say what `pulse_peaks` knows of the samples before `at`, at each stage of its search.
 spec fn is_before_first(powers: [F64], at: Int, faintest: F64, extreme: F64) -> Bool {
   0 <= at <= powers.size
     and extreme == 0.0
@@ -56,4 +57,8 @@ proof fn read_next(powers: [F64], at: Int, faintest: F64, extreme: F64) {
       is_after_first(powers, at + 1, faintest, min(extreme, power))
     }
   }
+}
+
+proof fn halving_keeps_order(low: F64, high: F64) {
+  claim if low <= high { low / 2.0 <= high / 2.0 }
 }
