@@ -5,7 +5,7 @@ import math { tau }
 import ./complex { Complex, rotation }
 import ./grid { Grid, nm_per_thz }
 import ./light { Field, Invalid, Spectrum }
-import ./numbers { Finite, NonNegative, Positive }
+import ./numbers { Finite, NonNegative, Positive, halving_keeps_order }
 
 pub data Fiber {
   length_m: Positive,
@@ -92,6 +92,17 @@ fn Medium.new(fiber: Fiber, take gain: Gain?, grid: Grid) -> Medium {
 fn Medium.propagate(self, take input: Field, grid: Grid, limits: StepLimits) -> Field {
   claim if light.check_edges failed _ { fails }
 
+  // No step is longer than the designer allows, or than the fastest color needs to cross an edge.
+  claim before Medium.linear_factors(_, _, half_m) {
+    half_m <= limits.max_length_m / 2.0 and half_m <= grid.edge_ps() / @max_delay_ps_per_m / 2.0
+  }
+
+  // Each step has both windows checked, on the way to the time domain and on the way back.
+  claim before Medium.linear_factors(_) {
+    Spectrum.into_field.calls.size == Medium.linear_factors.calls.size
+      and Field.into_spectrum.calls.size == Medium.linear_factors.calls.size + 1
+  }
+
   var peak_w = peak_power(input.samples), remaining_m = @length_m
   var spectrum = input.into_spectrum(grid)
   while remaining_m > 0.0 {
@@ -99,6 +110,8 @@ fn Medium.propagate(self, take input: Field, grid: Grid, limits: StepLimits) -> 
     makes_progress = remaining_m - step_m < remaining_m
     if not makes_progress { fail Invalid.overflow }
 
+    proof halving_keeps_order(step_m, limits.max_length_m)
+    proof halving_keeps_order(step_m, grid.edge_ps() / @max_delay_ps_per_m)
     half_step = @linear_factors(spectrum, step_m / 2.0, grid)
     multiply(edit spectrum.samples, half_step)
     var field = spectrum.into_field(grid)
@@ -115,6 +128,9 @@ fn Medium.propagate(self, take input: Field, grid: Grid, limits: StepLimits) -> 
 // A step's length varies smoothly with the light. If a fiber were cut into a whole number of equal
 // steps, that number could flip from trip to trip, and a steady pulse would seem to breathe.
 fn Medium.longest_step_m(self, peak_w: F64, energy_pj: F64, grid: Grid, limits: StepLimits) -> F64 {
+  claim result.is_nan()
+    or (result <= limits.max_length_m and result <= grid.edge_ps() / @max_delay_ps_per_m)
+
   // Gain and loss may change the amplitude's logarithm as much as intensity may change its phase.
   gain_per_m = @gain?.per_m(energy_pj) else 0.0
   change_per_m = max(@kerr_per_w_m * peak_w, (gain_per_m + @loss_per_m) / 2.0)

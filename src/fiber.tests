@@ -110,6 +110,38 @@ test "a pulse can't wrap right around the window inside a fiber, however long th
   expect fiber.transmit(pulse, grid, StepLimits { max_length_m: 1e6 }) fails :time_edge
 }
 
+test "nor can it if the dispersion is only third order" {
+  grid = test_grid()
+  fiber = Fiber {
+    length_m: 2.0 * 32.0 / (0.001 / 2.0 * (tau * 5.0).powi(2)),  // It would go around twice.
+    beta2_ps2_per_km: 0.0,
+    gamma_per_w_km: 0.0,
+    beta3_ps3_per_km: each(-1.0, 1.0),
+  }
+
+  pulse = detuned(gaussian(grid, 1.0, 2.0), grid, each(-5.0, 5.0))
+  expect fiber.transmit(pulse, grid, StepLimits { max_length_m: 1e6 }) fails :time_edge
+}
+
+test "no color moves more than a sixteenth of the window in one step" (beta2: i8, beta3: i8) {
+  grid = Grid.new(64, each(1.0, 32.0), 1550.0)
+  fiber = Fiber {
+    length_m: 1.0,
+    beta2_ps2_per_km: F64(beta2),
+    gamma_per_w_km: 0.0,
+    beta3_ps3_per_km: F64(beta3) / 10.0,
+  }
+
+  medium = Medium.new(fiber, none, grid)
+  step_m = medium.longest_step_m(1.0, 1.0, grid, StepLimits { max_length_m: 1e9 })
+
+  // A color's delay is the slope of the phase. A whole turn between two samples is a whole window.
+  for at in 1..grid.size {
+    turns = (medium.phase_per_m[at] - medium.phase_per_m[at - 1]) * step_m / tau
+    expect turns.abs() <= 1.0 / 16.0
+  }
+}
+
 test "a spectrum that reaches the edge inside a fiber is refused, though it would narrow again" {
   grid = Grid.new(128, 32.0, 1550.0)
   period = Fiber { length_m: 12.5 * tau / 4.0, beta2_ps2_per_km: -20.0, gamma_per_w_km: 2.0 }

@@ -65,6 +65,10 @@ pub fn Field.scaled(self, ratio: F64) -> Field {
 
 // Both conversions check both windows, so light is watched at every step inside a fiber too.
 pub fn Field.into_spectrum(take self, grid: Grid) -> Spectrum {
+  claim if succeeds {
+    is_clear_of_edges(old @samples) and is_clear_of_edges(result.samples)
+  }
+
   @check()
   var samples = take @samples
   scale_alternating(edit samples)
@@ -75,6 +79,10 @@ pub fn Field.into_spectrum(take self, grid: Grid) -> Spectrum {
 }
 
 pub fn Spectrum.into_field(take self, grid: Grid) -> Field {
+  claim if succeeds {
+    is_clear_of_edges(old @samples) and is_clear_of_edges(result.samples)
+  }
+
   @check()
   field = @into_field_unchecked(grid)
   field.check()

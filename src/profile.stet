@@ -2,6 +2,7 @@
 part profile_proofs
 
 import math
+import ./numbers { halving_keeps_order }
 
 // Two humps are separate if the power between them falls below this share of the lower one's peak.
 // That's about Rayleigh's criterion.

@@ -1,4 +1,4 @@
-// The invariants and lemmas for the claims in profile.stet.
+// The invariants and the lemma behind the count of pulses.
 part of profile
 
 // These three say what `pulse_peaks` knows of the samples before `at`, at each stage of its search.
@@ -57,8 +57,4 @@ proof fn read_next(powers: [F64], at: Int, faintest: F64, extreme: F64) {
       is_after_first(powers, at + 1, faintest, min(extreme, power))
     }
   }
-}
-
-proof fn halving_keeps_order(low: F64, high: F64) {
-  claim if low <= high { low / 2.0 <= high / 2.0 }
 }

@@ -93,6 +93,10 @@ pub fn simulate(design: Design, pump: F64, seed: Int) -> Outcome {
   // A run is invalid exactly when its noise or a trip was, and no failed edge check is ignored.
   claim (result is :invalid(_, _)) == (Noise.burst failed _ or advance failed _)
   claim if light.check_edges failed _ { result is :invalid(_, _) }
+  claim never uses light.Spectrum.into_field_unchecked except [
+    light.Spectrum.into_field,
+    Noise.burst,
+  ]
 
   cavity = design.cavity(pump)
   grid = cavity.grid
