@@ -58,6 +58,17 @@ fn perform(command: Command) -> u8 {
 }
 
 fn run_once(laser: Design, options: RunOptions) -> u8 {
+  // It makes one run, with the pump and seed that were asked for, and exits with 1 if that's
+  // invalid.
+  claim if succeeds {
+    run.simulate.calls.size == 1
+      and (result == 1) == (run.simulate(laser, options.pump, options.seed) is :invalid(_, _))
+  }
+
+  claim before run.simulate(used, pump, seed) {
+    identical(used, laser) and identical(pump, options.pump) and seed == options.seed
+  }
+
   outcome = run.simulate(laser, options.pump, options.seed)
   if options.json {
     print(export.of_run(outcome, laser.grid(), options.pump, options.seed))

@@ -77,6 +77,23 @@ test "maps behavior against pump strength" with scenarios {
   })
 }
 
+test "a run repeats its row of a map, whatever its pump and seed" with scenarios {
+  with_tool(() => {
+    printed = run_command("map laser.json --from 0.5 --to 1 --points 2 --seeds 2 --json").stdout
+    rows = [("0.5", 1), ("0.5", 2), ("1", 1), ("1", 2)].map(((pump, seed)) => {
+      alone = run_command("run laser.json --pump {pump} --seed {seed} --json").stdout
+      (summary, _) = alone.cut_text(`,"traces":`)
+      summary + "}"
+    })
+
+    expect printed == "[{rows.join(",")}]\n"
+
+    // The seeds differ in how long they take, and the plain report follows them too.
+    expect rows[2].contains(`"trips":57`) and rows[3].contains(`"trips":54`)
+    expect run_command("run laser.json --seed 2").stdout.starts_with("stable on round trip 54\n")
+  })
+}
+
 test "JSON has the whole pulse and spectrum, and both add up to the energy" with scenarios {
   with_tool(() => {
     printed = run_command("run laser.json --json").stdout

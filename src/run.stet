@@ -56,7 +56,8 @@ pub fn Outcome.figures(self, grid: Grid) -> Figures? {
   }
 }
 
-pub fn simulate(design: Design, pump: F64, seed: Int) -> Outcome {
+// It uses no clock and no outside randomness, so the same arguments always give the same outcome.
+pub fn simulate(design: Design, pump: F64, seed: Int) -> Outcome uses nothing {
   // A stable pulse is alone, is the last trip's output, and has held for the required trips.
   claim if result is :valid(finding) and finding.behavior is :stable {
     finding.output.pulses == 1

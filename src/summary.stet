@@ -23,7 +23,8 @@ pub data Summary {
 pub Summary is Json
 
 pub fn Summary.of(outcome: Outcome, grid: Grid, pump: F64, seed: Int) -> Summary {
-  claim result.verdict == outcome.verdict()
+  claim result.verdict == outcome.verdict() and result.trips == outcome.trips()
+  claim identical(result.pump, pump) and result.seed == seed
   claim (result.figures is not none) == (result.verdict == "stable")
 
   var summary = Summary {

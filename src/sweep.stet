@@ -9,6 +9,19 @@ import ./summary { Summary }
 pub data Level { pump: F64, runs: List<Summary> }
 
 pub fn map(design: Design, pumps: [F64], seeds: Size) -> List<Level> {
+  // Each row is the run that its own pump and seed give alone, and none is left out.
+  claim result.size == pumps.size
+  claim every at, level in result {
+    identical(level.pump, pumps[at])
+      and level.runs.size == seeds
+      and every row, summary in level.runs {
+        identical(
+          summary,
+          Summary.of(run.simulate(design, pumps[at], row + 1), design.grid(), pumps[at], row + 1),
+        )
+      }
+  }
+
   grid = design.grid()
   parallel.map(pumps, pump => Level {
     pump,
