@@ -31,6 +31,15 @@ pub fn of_run(outcome: Outcome, grid: Grid, pump: F64, seed: Int) -> Text {
 pub fn of_map(levels: [Level]) -> Text { json.encode(levels.flat_map(level => level.runs)) + "\n" }
 
 fn traces_of(finding: Finding, grid: Grid) -> Traces {
+  // The samples are the judged ones, and each is labeled with its own time and color.
+  claim identical(result.power_w, finding.output.powers_w)
+  claim identical(result.spectrum_pj_per_thz, finding.output.spectrum_pj_per_thz)
+  claim every at in 0..grid.size {
+    identical(result.time_ps.get(at), grid.time_ps(at))
+      and identical(result.offset_thz.get(at), grid.offset_thz(at))
+      and identical(result.wavelength_nm.get(at), grid.wavelength_nm(grid.offset_thz(at)))
+  }
+
   offset_thz = List.filled_by(grid.size, at => grid.offset_thz(at))
   Traces {
     time_ps: List.filled_by(grid.size, at => grid.time_ps(at)),

@@ -34,6 +34,15 @@ pub fn added(a: Field, b: Field) -> Field {
   Field { samples: List.filled_by(a.samples.size, at => a.samples[at] + b.samples[at]) }
 }
 
+// A 40 W pulse that's 1 THz to the blue, and 6 ps behind it a 10 W one that's 1 THz to the red.
+// Their wavelengths are 1542.03 and 1558.06 nm. Nothing about the pair is symmetric.
+pub fn unequal_pair(grid: Grid) -> Field {
+  added(
+    detuned(gaussian(grid, 40.0, 1.0, at_ps: -1.2), grid, 1.0),
+    detuned(gaussian(grid, 10.0, 1.0, at_ps: 4.8), grid, -1.0),
+  )
+}
+
 // The size of the difference, as a share of the size of `expected`.
 pub fn mismatch(actual: Field, expected: Field) -> F64 {
   var difference = 0.0, total = 0.0
