@@ -1,4 +1,5 @@
 import format { Flat }
+import ./noise { Noise }
 import ./shapes { gaussian, mismatch, test_grid }
 
 const glass = Fiber { length_m: 0.2, beta2_ps2_per_km: 20.0, gamma_per_w_km: 3.0 }
@@ -50,6 +51,21 @@ test "a trip is its parts one after another, wherever the tap is" (early: Kinds,
   at_tap = by_hand(early, pulse)
   expect mismatch(trip.output, tap.output(at_tap)) == 0.0
   expect mismatch(trip.circulating, by_hand(late, tap.transmit(at_tap))) == 0.0
+}
+
+test "without a pump, no chain of parts adds energy" (early: Kinds, late: Kinds, seed: Int) {
+  grid = test_grid()
+  tap = Part.tap(Tap { fraction: 0.3 })
+  var cavity = cavity_of(early.map(kind => part_of(kind)) + [tap] + late.map(kind => part_of(kind)))
+  cavity.pump = 0.0
+  trip = cavity.round_trip(Noise { energy_pj: 100.0 }.burst(grid, seed))
+  left_pj = trip.circulating.centered(grid).energy_pj(grid) + trip.output.energy_pj(grid)
+  expect left_pj <= 100.0 + 1e-10
+
+  // Only filters and absorbers lose any.
+  if (early + late).all(kind => kind is :fiber | :amplifier) {
+    expect left_pj.is_near(100.0, 1e-10)
+  }
 }
 
 test "an absorber after the tap sees dimmer light than one before it" {

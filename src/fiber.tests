@@ -103,6 +103,27 @@ test "strong light saturates the gain" {
   expect ((after_pj / before_pj).ln() + (after_pj - before_pj) / 50.0).is_near(F64(100).ln(), 2e-3)
 }
 
+test "a lossy amplifier keeps the energy at which its gain equals its loss" {
+  // 10 dB/m of gain is saturated to 2 dB/m by four times the saturation energy.
+  grid = test_grid()
+  var amplifier = ideal_amplifier(50.0, 1e9)
+  amplifier.fiber.value.loss_db_per_km = 2000.0
+  pulse = gaussian(grid, 1.0, 1.0)
+  balanced = pulse.scaled(200.0 / pulse.energy_pj(grid))
+  expect amplifier.transmit(balanced, grid, StepLimits {}, 1.0).energy_pj(grid).is_near(200.0, 1e-9)
+}
+
+test "a step is shortened by intensity, and by gain and loss even if they cancel" {
+  grid = test_grid()
+  fiber = Fiber { length_m: 1.0, beta2_ps2_per_km: 0.0, gamma_per_w_km: 2.0 }
+  var medium = Medium.new(fiber, none, grid)
+  expect medium.longest_step_m(1000.0, 1.0, grid, StepLimits {}).is_near(0.025, 1e-12)
+
+  medium.loss_per_m = 5.0
+  medium.gain = Gain { unsaturated_per_m: 10.0, saturation_pj: 1.0, shape: [] }
+  expect medium.longest_step_m(1000.0, 1.0, grid, StepLimits {}).is_near(0.01, 1e-12)
+}
+
 test "a pulse can't wrap right around the window inside a fiber, however long the steps" {
   grid = test_grid()
   fiber = Fiber { length_m: 32.0 / (0.02 * tau * 5.0), beta2_ps2_per_km: 20.0, gamma_per_w_km: 0.0 }

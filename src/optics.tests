@@ -19,6 +19,19 @@ test "a filter passes its own color and blocks a redder one" {
   expect filter.transmit(detuned(pulse, grid, -0.5), grid).energy_pj(grid) < 1e-7
 }
 
+test "a filter of any order is the same on both sides of its center" {
+  (order, side) = (each(0.75, 1.5, 2.0), each(-1.0, 1.0))
+  grid = test_grid()
+  pulse = gaussian(grid, 1.0, 0.3)
+  filter = Filter { bandwidth_nm: 4.0 * nm_per_thz(1550.0), order }
+
+  // Sample 256 is the center, and 32 samples are 1 THz, which is halfway to the half-power point.
+  at = if side < 0.0 { 224 } else { 288 }
+  before = (copy pulse).into_spectrum(grid).samples[at].power()
+  after = filter.transmit(pulse, grid).into_spectrum(grid).samples[at].power()
+  expect (after / before).is_near(F64(0.5).pow(F64(0.25).pow(order)), 1e-9)
+}
+
 test "a fast absorber loses less of brighter light" {
   (power_w, transmission) = each((1e-9, 0.5), (10.0, 0.7), (30.0, 0.8))
   grid = test_grid()
@@ -37,6 +50,23 @@ test "a slow absorber recovers after a pulse, and not before it" {
   since_ps = 2.0 + grid.sample_ps() / 2.0
   expect (powers[288] / 1e-12).is_near(1.0 - 0.5 * (1.0 - (-since_ps / 2.0).exp()), 1e-5)
   expect (powers[190] / 1e-12).is_near(0.5, 1e-9)
+}
+
+test "a slow absorber bleaches at the rate that its equation gives, sample by sample" {
+  grid = test_grid()
+  recovery_ps = each(0.1, 2.0)
+  field = field_of(grid, time => if time >= 0.0 { 3.0 } else { 0.0 })
+  absorber = Absorber { depth: 0.6, saturation_w: 3.0, fixed_loss: 0.1, recovery_ps }
+  for at, power in absorber.transmit(field, grid).powers_w()[256..] {
+    lit_ps = (F64(at) + 0.5) * grid.sample_ps()
+    loss = 0.15 + 0.45 * (-4.0 * lit_ps / recovery_ps).exp()
+    expect (power / 9.0).is_near(0.9 - loss, 1e-12)
+  }
+}
+
+test "an absorber whose losses add up to 1 stops faint light" {
+  absorber = Absorber { depth: 0.7, saturation_w: 1.0, fixed_loss: 0.3 }
+  expect absorber.transmit(gaussian(test_grid(), 1e-9, 1.0), test_grid()).powers_w()[256] < 1e-18
 }
 
 test "a tap sends out its fraction and keeps the rest" (percent: Percent) {
