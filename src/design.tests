@@ -20,6 +20,26 @@ test "reads each kind of part, in the listed order" {
   expect design.settling == Settling { max_trips: 500 }
 }
 
+test "what's left out has the default that README.md gives" {
+  design = parse(valid.replace(`"settling": {"max_trips": 500}, `, ""))
+  expect design.settling == Settling {
+    hold_trips: 100,
+    max_trips: 2000,
+    energy_tolerance: 0.0001,
+    shape_tolerance: 0.0001,
+    faintest_pulse: 0.01,
+  }
+
+  expect design.steps == StepLimits { max_length_m: 0.1, max_phase_rad: 0.05 }
+  expect design.noise == Noise { energy_pj: 1.0, duration_ps: none, bandwidth_nm: none }
+}
+
+test "the frequency window may come close to zero, but not reach it" {
+  // 1550 nm is 193.4 THz, and these windows reach 191.0 and 193.9 THz below it.
+  expect complaint(`"window_ps": 20`, `"window_ps": 0.67`) == "none"
+  expect complaint(`"window_ps": 20`, `"window_ps": 0.66`).contains("reaches zero")
+}
+
 test "says where a mistake is" {
   expect complaint(`"length_m": 4`, `"length_m": 0`)
     == "parts[1].length_m: must be a number above 0"

@@ -1,7 +1,9 @@
 // These tests run the real main on a simulated machine.
-import json
+import json { Json }
 import server/scenarios { CommandResult, run_command }
 import ./lasers { quick_laser }
+
+data Row is Json { pump: F64, seed: Int }
 
 fn with_tool(scene: fn()) {
   broken = quick_laser.replace(`"fraction": 0.5`, `"fraction": 50`)
@@ -74,6 +76,17 @@ test "maps behavior against pump strength" with scenarios {
       }
 
     expect run_command("map laser.json --from 3").stderr.contains("--from must be below --to")
+  })
+}
+
+test "a map tries three seeds at nine pumps from 0 to 2, unless it's told otherwise"
+    with scenarios {
+  brief =
+    quick_laser.replace(`"hold_trips": 20, "max_trips": 100`, `"hold_trips": 1, "max_trips": 2`)
+  with_tool(() => {
+    scenarios.write_file("brief.json", brief)
+    rows = json.decode<List<Row>>(run_command("map brief.json --json").stdout)
+    expect rows == List.filled_by(27, at => Row { pump: 0.25 * F64(at / 3), seed: at % 3 + 1 })
   })
 }
 

@@ -52,6 +52,7 @@ test "the count is the most separate humps that can be picked out" (levels: Leve
 test "a width is measured between the outermost crossings" {
   expect span_above([0.0, 8.0, 0.0], 0.5) == Span { start: 0.5, end: 1.5 }
   expect span_above([0.0, 8.0, 1.0, 5.0, 1.0], 0.5) == Span { start: 0.5, end: 3.25 }
+  expect span_above([4.0, 4.0, 8.0, 4.0, 4.0], 0.5) == Span { start: 0.0, end: 4.0 }
   expect span_above([8.0, 8.0], 0.5) == Span { start: 0.0, end: 1.0 }
 }
 

@@ -30,6 +30,17 @@ test "ringing down, drifting, one jolt and tiny jitter aren't breathing" {
   expect not breathes(trip => 9.0 + 1e-5 * trip.cos())
 }
 
+test "energy and peak power are each judged by their own tolerance" {
+  of_energy = with_energy(trip => 1.0 + 0.01 * trip.cos())
+  of_peak =
+    of_energy.map(reading => Reading { energy_pj: 1.0, peak_w: reading.energy_pj, pulses: 1 })
+  (loose_energy, loose_shape) =
+    (Settling { energy_tolerance: 0.1 }, Settling { shape_tolerance: 0.1 })
+  expect breathing(of_energy, loose_energy) is none
+    and breathing(of_energy, loose_shape) is not none
+  expect breathing(of_peak, loose_shape) is none and breathing(of_peak, loose_energy) is not none
+}
+
 test "pulses are counted over the last quarter" {
   var history = List.filled(40, Reading { energy_pj: 1.0, peak_w: 1.0, pulses: 2 })
   history[29].pulses = 3
