@@ -46,8 +46,11 @@ pub fn Outcome.verdict(self) -> Str {
 }
 
 pub fn Outcome.figures(self, grid: Grid) -> Figures? {
-  // Only a stable pulse has figures.
+  // Only a stable pulse has figures, and they're those of the output that was judged.
   claim (result is not none) == (self is :valid(found) and found.behavior is :stable)
+  claim if result is some(figures) and self is :valid(found) {
+    identical(figures, found.output.figures(grid))
+  }
 
   if self is :valid(finding) and finding.behavior is :stable {
     finding.output.figures(grid)
@@ -67,6 +70,18 @@ pub fn simulate(design: Design, pump: F64, seed: Int) -> Outcome uses nothing {
           and has_held_since(judge.seen, judge.seen.size - 1 - judge.held_trips, design.settling)
       }
   }
+
+  // A run ends as soon as its output has held, or at its limit. One pulse that has held is then
+  // called stable, unless it has died away.
+  claim before advance(_) {
+    not (Hold.observe returned true) and advance.calls.size < design.settling.max_trips
+  }
+
+  claim if result is :valid(finding) and Hold.observe returned true and finding.output.pulses == 1 {
+    finding.behavior is :stable | :collapsed
+  }
+
+  claim if result is :valid(finding) { finding.history.size == advance.calls.size }
 
   // Two pulses are never passed off as one.
   claim if result is :valid(finding) and finding.behavior is :stable {
@@ -106,6 +121,8 @@ pub fn simulate(design: Design, pump: F64, seed: Int) -> Outcome uses nothing {
   loop {
     invariant hold.seen.size == advance.calls.size and identical(hold.settling, design.settling)
     invariant advance.calls.size == Hold.observe.calls.size
+    invariant history.size == advance.calls.size and history.size < design.settling.max_trips
+    invariant not (Hold.observe returned true)
 
     before_pj = field.energy_pj(grid)
     (next, output) = advance(cavity, field, design.settling) catch reason {

@@ -25,6 +25,7 @@ pub Summary is Json
 pub fn Summary.of(outcome: Outcome, grid: Grid, pump: F64, seed: Int) -> Summary {
   claim result.verdict == outcome.verdict() and result.trips == outcome.trips()
   claim identical(result.pump, pump) and result.seed == seed
+  claim identical(result.figures, outcome.figures(grid))
   claim (result.figures is not none) == (result.verdict == "stable")
 
   var summary = Summary {
