@@ -56,7 +56,12 @@ pub fn Field.check_both_windows(self, grid: Grid) {
 
 pub fn Field.energy_pj(self, grid: Grid) -> F64 { total_power(@samples) * grid.sample_ps() }
 pub fn Spectrum.energy_pj(self, grid: Grid) -> F64 { total_power(@samples) * grid.sample_ps() }
-pub fn Field.powers_w(self) -> List<F64> { @samples.map(sample => sample.power()) }
+
+pub fn Field.powers_w(self) -> List<F64> {
+  claim every power in result { not power < 0.0 }
+
+  @samples.map(sample => sample.power())
+}
 
 // Multiplies the energy by `ratio`.
 pub fn Field.scaled(self, ratio: F64) -> Field {

@@ -36,17 +36,17 @@ pub fn Snapshot.of(take output: Field, grid: Grid, faintest_pulse: F64) -> Snaps
   field = output.centered(grid)
   energy_pj = field.energy_pj(grid)
   powers_w = field.powers_w()
+
+  // The count is only proved right for powers that aren't negative.
+  prove profile.has_no_negative(powers_w)
+  pulses = profile.count_pulses(powers_w, faintest_pulse)
+
   density = grid.sample_ps() / grid.sample_thz()
   spectrum_pj_per_thz = field.into_spectrum(grid).samples.map(sample => sample.power() * density)
   is_finite = energy_pj.is_finite() and math.sum(spectrum_pj_per_thz).is_finite()
   if not is_finite { fail Invalid.overflow }
 
-  Snapshot {
-    energy_pj,
-    pulses: profile.count_pulses(powers_w, faintest_pulse),
-    powers_w,
-    spectrum_pj_per_thz,
-  }
+  Snapshot { energy_pj, pulses, powers_w, spectrum_pj_per_thz }
 }
 
 // This close to the smallest F64, samples lose their digits, and a second pulse could round to 0.
