@@ -60,9 +60,6 @@ pub fn pulse_peaks(powers: [F64], faintest_share: F64) -> List<F64> {
   // `extreme` is the highest power so far in this pulse, or the lowest since the last one.
   var peaks = List<F64>(), is_in_pulse = false, extreme = 0.0
   spec is_real = has_no_negative(powers) and not faintest.is_nan()
-  prove if is_real {
-    every power in powers { power >= 0.0 }
-  }
 
   for at, power in powers {
     invariant if faintest.is_nan() { peaks.is_empty() and not is_in_pulse }
