@@ -49,6 +49,7 @@ test "says where a mistake is" {
   expect complaint("0.2", "1") == "parts[3].fraction: must be above 0 and below 1"
   expect complaint("0.1", "0.8") == "parts[2]: depth and fixed_loss add up to more than 1"
   expect complaint("256", "300") == "samples: must be a power of two from 64 to 16777216"
+  expect complaint("256", "64") == "none" and complaint("256", "32").starts_with("samples:")
   expect complaint("500", "100") == "settling: max_trips must be more than hold_trips"
   expect complaint("256", "8192").contains("the frequency window reaches zero")
 }
