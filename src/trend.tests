@@ -53,3 +53,7 @@ test "a very short run shows no trend" {
   history = List.filled(each(0..4), Reading { energy_pj: 1.0, peak_w: 1.0, pulses: 2 })
   expect pulse_counts(history) is none and breathing(history, Settling {}) is none
 }
+
+test "a pulse that lurched twice as it split, and has been quiet since, isn't breathing" {
+  expect not breathes(trip => if trip == 650.0 or trip == 655.0 { 14.0 } else { 9.0 })
+}
