@@ -1,5 +1,9 @@
 import math { tau }
 
+type WholePeriod = Int where 2 <= it <= 16
+type Trip = Int where 0 <= it <= 700
+type Fade = Int where 1 <= it <= 20
+
 fn with_energy(energy_pj: fn(F64) -> F64) -> List<Reading> {
   List.filled_by(800, trip => Reading { energy_pj: energy_pj(F64(trip)), peak_w: 5.0, pulses: 1 })
 }
@@ -56,4 +60,29 @@ test "a very short run shows no trend" {
 
 test "a pulse that lurched twice as it split, and has been quiet since, isn't breathing" {
   expect not breathes(trip => if trip == 650.0 or trip == 655.0 { 14.0 } else { 9.0 })
+}
+
+test "an oscillation is breathing if it goes on, and not if it has died down" (
+  period: WholePeriod,
+  start: Trip,
+  stop: Trip,
+  fade_trips: Fade,
+) {
+  (rest, is_in_peak) = (each(-1.0, 0.0, 1.0), each(false, true))
+  for does_stop in [false, true] {
+    history = List.filled_by(800, trip => {
+      wave = if trip < start { 0.0 } else { (tau * F64(trip) / F64(period)).cos() }
+      left = if does_stop and trip > stop {
+        (F64(stop - trip) / F64(fade_trips)).exp()
+      } else {
+        1.0
+      }
+
+      value = 9.0 + left * wave + (1.0 - left) * rest
+      (energy_pj, peak_w) = if is_in_peak { (9.0, value) } else { (value, 9.0) }
+      Reading { energy_pj, peak_w, pulses: 1 }
+    })
+
+    expect (breathing(history, Settling {}) is none) == does_stop
+  }
 }
