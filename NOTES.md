@@ -30,8 +30,9 @@
   So side lobes above `faintest_pulse` count. A smooth pedestal doesn't, and is reported as the
   share of the energy that's more than two durations from the pulse's middle.
 - Breathing needs two rises in the run's last quarter, with at least 90% of the swing of the quarter
-  before. It may be irregular, and the period is an average. Light that's in several pieces all
-  through that quarter is double or multiple, even if it oscillates.
+  before. The run must end within twice their longest spacing of the last rise. They may be
+  irregular, and the period is an average. Light that's in several pieces all through that quarter
+  is double or multiple, even if it oscillates.
 - A width runs between the outermost half-maximum points, and a spectrum's center is midway.
 - An amplifier's band is centered on the cavity's wavelength.
 - A map uses seeds 1, 2, 3 and so on, rounds its pumps to 12 digits, prints when every run has

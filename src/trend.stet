@@ -15,6 +15,9 @@ pub Breathing is Json
 // quarter of the run to the fourth.
 const sustained_share = 0.9
 
+// An oscillation has stopped once the wait for its next rise is this many times the longest so far.
+const overdue_factor = 2
+
 // The fewest and the most pulses in the last quarter of the run.
 pub fn pulse_counts(history: [Reading]) -> (Int, Int)? {
   counts = history.last_items(history.size / 4).map(reading => reading.pulses)
@@ -43,8 +46,14 @@ fn sustained_period(values: [F64], tolerance: F64) -> F64? {
   if not is_sustained { return none }
 
   rises = find_rises(later)
-  if rises.size < 2 { return none }
+  if rises.size < 2 or has_stopped(rises, later.size) { return none }
   F64(rises[rises.size - 1] - rises[0]) / F64(rises.size - 1)
+}
+
+fn has_stopped(rises: [Int], end: Int) -> Bool {
+  var longest_wait = 0
+  for at in 1..rises.size { longest_wait = max(longest_wait, rises[at] - rises[at - 1]) }
+  end - rises[rises.size - 1] > overdue_factor * longest_wait
 }
 
 // Where the values reach the top third of their range, having been in the bottom third.
