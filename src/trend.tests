@@ -86,3 +86,8 @@ test "an oscillation is breathing if it goes on, and not if it has died down" (
     expect (breathing(history, Settling {}) is none) == does_stop
   }
 }
+
+test "an oscillation that's a little slower than every other trip has its own period" {
+  found = breathing(with_energy(trip => 9.0 + (tau * trip / 2.2).cos()), Settling {})
+  expect found is some(fast) and fast.period_trips.is_near(2.2, 0.02)
+}
