@@ -1,6 +1,7 @@
 import math { tau }
 
 type WholePeriod = Int where 2 <= it <= 16
+type PeriodInHundredths = Int where 204 <= it <= 4000
 type Trip = Int where 0 <= it <= 700
 type Fade = Int where 1 <= it <= 20
 
@@ -90,4 +91,17 @@ test "an oscillation is breathing if it goes on, and not if it has died down" (
 test "an oscillation that's a little slower than every other trip has its own period" {
   found = breathing(with_energy(trip => 9.0 + (tau * trip / 2.2).cos()), Settling {})
   expect found is some(fast) and fast.period_trips.is_near(2.2, 0.02)
+}
+
+test "a wave's period is found to 2%, whatever its phase" (period: PeriodInHundredths, phase: u8) {
+  period_trips = F64(period) / 100.0
+  history = with_energy(trip => 9.0 + (tau * (trip / period_trips + F64(phase) / 256.0)).cos())
+  found = breathing(history, Settling {}) else panic("it breathes")
+  expect found.period_trips.is_near(period_trips, 0.02 * period_trips)
+}
+
+test "a ripple on every other trip doesn't shorten a slow oscillation's period" {
+  period = each(10.0, 40.0)
+  history = with_energy(trip => 9.0 + (tau * trip / period).cos() + 0.3 * (tau * trip / 2.0).cos())
+  expect breathing(history, Settling {}) is some(slow) and slow.period_trips == period
 }
