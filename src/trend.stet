@@ -45,10 +45,16 @@ fn sustained_period(values: [F64], tolerance: F64) -> F64? {
   is_sustained = swing(later) > tolerance and swing(later) >= sustained_share * swing(earlier)
   if not is_sustained { return none }
 
-  rises = find_rises(later)
+  rises = find_rises(later, 1.0 / 3.0)
   if rises.size < 2 or has_stopped(rises, later.size) { return none }
-  F64(rises[rises.size - 1] - rises[0]) / F64(rises.size - 1)
+
+  // With under three readings to a cycle, some cycles have none near their top or their bottom.
+  // Each still crosses the middle, but so may a ripple on a slower cycle.
+  crossing_period = average_wait(find_rises(later, 0.5))
+  if crossing_period < 3.0 { crossing_period } else { average_wait(rises) }
 }
+
+fn average_wait(rises: [Int]) -> F64 { F64(rises[rises.size - 1] - rises[0]) / F64(rises.size - 1) }
 
 fn has_stopped(rises: [Int], end: Int) -> Bool {
   var longest_wait = 0
@@ -56,15 +62,15 @@ fn has_stopped(rises: [Int], end: Int) -> Bool {
   end - rises[rises.size - 1] > overdue_factor * longest_wait
 }
 
-// Where the values reach the top third of their range, having been in the bottom third.
-fn find_rises(values: [F64]) -> List<Int> {
+// Where the values reach the top `share` of their range, having been in the bottom one.
+fn find_rises(values: [F64], share: F64) -> List<Int> {
   (low, high) = extremes(values)
-  third = (high - low) / 3.0
+  margin = (high - low) * share
   var rises = List<Int>(), was_low = false
   for at, value in values {
-    if value < low + third {
+    if value < low + margin {
       was_low = true
-    } else if was_low and value > high - third {
+    } else if was_low and value > high - margin {
       rises.push(at)
       was_low = false
     }
