@@ -88,3 +88,9 @@ test "a pair that keeps moving is still a pair" {
     List.filled_by(40, trip => Reading { energy_pj: F64(5 + trip % 2), peak_w: 1.0, pulses: 2 })
   expect judge_trend(history, Settling {}) == :multiple(2, 2, has_held: false)
 }
+
+test "a laser doesn't collapse just because its filter trims the faint noise that it starts from" {
+  var laser = design.parse(quick_laser)
+  laser.noise.energy_pj = 1e-7
+  expect simulate(laser, 1.1, 1) is :valid(finding) and finding.behavior == :stable
+}
