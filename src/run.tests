@@ -1,5 +1,10 @@
+import format { Flat }
+import ./fiber { Amplifier, Fiber }
 import ./lasers { quick_laser }
-import ./optics { Absorber }
+import ./optics { Absorber, Filter, Tap }
+
+type Decades = Int where 0 <= it <= 20
+type OffsetNm = Int where -30 <= it <= 30
 
 fn finding_at(pump: F64, seed: Int = 1, max_trips: Int = 100) -> Finding {
   laser = design.parse(quick_laser.replace(`"max_trips": 100`, "\"max_trips\": {max_trips}"))
@@ -93,4 +98,29 @@ test "a laser doesn't collapse just because its filter trims the faint noise tha
   var laser = design.parse(quick_laser)
   laser.noise.energy_pj = 1e-7
   expect simulate(laser, 1.1, 1) is :valid(finding) and finding.behavior == :stable
+}
+
+test "light collapses if the cavity loses every color, and not if it has gain for one" (
+  faintness: Decades,
+  offset_nm: OffsetNm,
+  seed: Int,
+) {
+  // At the filter's center a trip loses 3 dB and gains `gain_db`.
+  (gain_db, does_lase) = each((0.0, false), (2.0, false), (4.0, true))
+  doped = Fiber { length_m: 0.1, beta2_ps2_per_km: 0.0, gamma_per_w_km: 0.0 }
+  laser = Design {
+    wavelength_nm: 1550.0,
+    window_ps: 16.0,
+    samples: 256,
+    noise: Noise { energy_pj: F64(10).powi(-faintness), duration_ps: 1.0 },
+    settling: Settling { hold_trips: 10, max_trips: if does_lase { 20 } else { 100 } },
+    parts: [
+      :filter(Filter { bandwidth_nm: 10.0, center_nm: 1550.0 + F64(offset_nm) }),
+      :amplifier(Amplifier { fiber: Flat(doped), gain_db, saturation_pj: 1e9, bandwidth_nm: 1e6 }),
+      :tap(Tap { fraction: 0.5 }),
+    ],
+  }
+
+  expect simulate(laser, 1.0, seed) is :valid(finding)
+    and (finding.behavior == :collapsed) != does_lase
 }
