@@ -24,7 +24,7 @@
   Light that this moves to an edge invalidates the run.
 - Noise that starts at an edge makes trip 1 invalid, even if the first part would have dimmed it.
 - An output under about 1e-292 pJ or W is too small to compute, and invalidates the run as
-  `overflow`, unless the cavity holds less than one photon.
+  `overflow`, unless the light has collapsed.
 - Shape means power against time and against frequency. A pulse's overall phase may turn.
 - Two humps are two pulses if the power between them falls below three quarters of the lower one.
   So side lobes above `faintest_pulse` count. A smooth pedestal doesn't, and is reported as the

@@ -96,14 +96,14 @@ pub fn simulate(design: Design, pump: F64, seed: Int) -> Outcome uses nothing {
   // The first trip starts from this seed's noise, and each other from where the last one ended.
   claim before advance(_, start) {
     (advance never called and identical(start, design.noise.burst(design.grid(), seed)))
-      or (last advance returned trip and identical(trip.0, start))
+      or (last advance returned trip and identical(trip.next, start))
   }
 
   // Each trip's output is judged exactly once, so no trip is skipped or counted twice.
   claim before Hold.observe(_, output) {
     advance.calls.size == Hold.observe.calls.size + 1
       and last advance returned trip
-      and identical(trip.1, output)
+      and identical(trip.output, output)
   }
 
   // A run is invalid exactly when its noise or a trip was, and no failed edge check is ignored.
@@ -115,8 +115,7 @@ pub fn simulate(design: Design, pump: F64, seed: Int) -> Outcome uses nothing {
   ]
 
   cavity = design.cavity(pump)
-  grid = cavity.grid
-  var field = design.noise.burst(grid, seed) catch reason { return :invalid(reason, 1) }
+  var field = design.noise.burst(cavity.grid, seed) catch reason { return :invalid(reason, 1) }
   var hold = Hold.new(design.settling), history = List<Reading>()
   loop {
     invariant hold.seen.size == advance.calls.size and identical(hold.settling, design.settling)
@@ -124,11 +123,11 @@ pub fn simulate(design: Design, pump: F64, seed: Int) -> Outcome uses nothing {
     invariant history.size == advance.calls.size and history.size < design.settling.max_trips
     invariant not (Hold.observe returned true)
 
-    before_pj = field.energy_pj(grid)
-    (next, output) = advance(cavity, field, design.settling) catch reason {
+    progress = advance(cavity, field, design.settling) catch reason {
       return :invalid(reason, history.size + 1)
     }
 
+    Progress { next, output, has_died } = take progress
     field = next
     history.push(Reading {
       energy_pj: output.energy_pj,
@@ -137,7 +136,7 @@ pub fn simulate(design: Design, pump: F64, seed: Int) -> Outcome uses nothing {
     })
 
     has_held = hold.observe(output)
-    behavior: Behavior = if has_died(before_pj, field.energy_pj(grid), grid.center_nm) {
+    behavior: Behavior = if has_died {
       :collapsed
     } else if has_held {
       if output.pulses == 1 {
@@ -155,37 +154,53 @@ pub fn simulate(design: Design, pump: F64, seed: Int) -> Outcome uses nothing {
   }
 }
 
+// The light that starts the next trip, and what this one showed.
+data Progress { next: Field, output: Snapshot, has_died: Bool }
+
 // Makes one round trip, and lets the time window follow the light.
-fn advance(cavity: Cavity, take field: Field, settling: Settling) -> (Field, Snapshot) {
+fn advance(cavity: Cavity, field: Field, settling: Settling) -> Progress {
   claim if succeeds { Cavity.round_trip.calls.size == 1 }
   claim before Cavity.round_trip(used, start) {
-    identical(used, cavity) and identical(start, old field)
+    identical(used, cavity) and identical(start, field)
   }
 
   // What stayed in the cavity goes on, and what left by the tap is measured.
   claim if succeeds {
     last Cavity.round_trip returned trip
-      and identical(result.0, trip.circulating.centered(cavity.grid))
-      and identical(result.1, Snapshot.of(trip.output, cavity.grid, settling.faintest_pulse))
+      and identical(result.next, trip.circulating.centered(cavity.grid))
+      and identical(result.output, Snapshot.of(trip.output, cavity.grid, settling.faintest_pulse))
   }
 
   trip = cavity.round_trip(field)
   output = Snapshot.of(trip.output, cavity.grid, settling.faintest_pulse)
   next = trip.circulating.centered(cavity.grid)
 
-  // A dark output is only believed of a dark cavity.
-  if output.has_underflowed() and next.energy_pj(cavity.grid) >= photon_pj(cavity.grid.center_nm) {
-    fail Invalid.overflow
-  }
+  has_died = is_dying_out(field, next, cavity.grid)
 
-  (next, output)
+  // A dark output is only believed of a cavity whose light has died.
+  if output.has_underflowed() and not has_died { fail Invalid.overflow }
+
+  Progress { next, output, has_died }
 }
 
 fn photon_pj(wavelength_nm: F64) -> F64 { planck_pj_per_thz * frequency_thz(wavelength_nm) }
 
-// Less than one photon is left, and it isn't growing.
-fn has_died(before_pj: F64, after_pj: F64, wavelength_nm: F64) -> Bool {
-  after_pj <= before_pj and after_pj < photon_pj(wavelength_nm)
+// Less than one photon is left, and none of its colors is growing. The total may fall while some
+// grow, as when a filter trims the noise. In light this faint the colors don't affect each other,
+// so one that lost on this trip will lose on every trip.
+fn is_dying_out(before: Field, after: Field, grid: Grid) -> Bool {
+  is_faint = after.energy_pj(grid) < photon_pj(grid.center_nm)
+  if not is_faint { return false }
+
+  (earlier, later) = ((copy before).into_spectrum(grid), (copy after).into_spectrum(grid))
+
+  // Far below this, a color holds only rounding errors, which rise and fall at random.
+  negligible = F64.epsilon() * light.total_power(later.samples)
+  for at, color in later.samples {
+    if color.power() > max(earlier.samples[at].power(), negligible) { return false }
+  }
+
+  true
 }
 
 // A second pulse or an oscillation may last for hundreds of trips and then fade, so these are only

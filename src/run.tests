@@ -2,6 +2,7 @@ import format { Flat }
 import ./fiber { Amplifier, Fiber }
 import ./lasers { quick_laser }
 import ./optics { Absorber, Filter, Tap }
+import ./shapes { gaussian, test_grid }
 
 type Decades = Int where 0 <= it <= 20
 type OffsetNm = Int where -30 <= it <= 30
@@ -74,9 +75,13 @@ test "a spectrum that overflows invalidates the run" {
   expect simulate(laser, 1.0, 1) is :invalid(:overflow, 1)
 }
 
-test "so does an output that underflows, unless the cavity is dark too" {
+test "so does an output that underflows, unless the light has died" {
   faint = design.parse(quick_laser.replace(`"fraction": 0.5`, `"fraction": 1e-320`))
   expect simulate(faint, 0.75, 1) is :invalid(:overflow, 1)
+
+  var growing = design.parse(quick_laser)
+  growing.noise.energy_pj = 1e-300
+  expect simulate(growing, 2.0, 1) is :invalid(:overflow, 1)
 
   var blocked = design.parse(quick_laser)
   blocked.parts.insert(0, :absorber(Absorber { depth: 0.0, saturation_w: 1.0, fixed_loss: 1.0 }))
@@ -84,8 +89,10 @@ test "so does an output that underflows, unless the cavity is dark too" {
 }
 
 test "less than a photon isn't dead while it's growing" {
-  expect has_died(1.3e-7, 1.2e-7, 1550.0) and has_died(0.0, 0.0, 1550.0)
-  expect not has_died(1e-8, 1.2e-7, 1550.0) and not has_died(1.0, 1.3e-7, 1550.0)
+  (before_pj, after_pj, has_died) =
+    each((1.3e-7, 1.2e-7, true), (0.0, 0.0, true), (1e-8, 1.2e-7, false), (1.0, 1.3e-7, false))
+  pulse = gaussian(test_grid(), 1.0 / 1.064467, 1.0)  // 1 pJ
+  expect is_dying_out(pulse.scaled(before_pj), pulse.scaled(after_pj), test_grid()) == has_died
 }
 
 test "a pair that keeps moving is still a pair" {
