@@ -59,6 +59,10 @@ pub fn Outcome.figures(self, grid: Grid) -> Figures? {
   }
 }
 
+spec fn is_under_one_photon(field: Field, grid: Grid) -> Bool {
+  field.energy_pj(grid) < photon_pj(grid.center_nm)
+}
+
 // It uses no clock and no outside randomness, so the same arguments always give the same outcome.
 pub fn simulate(design: Design, pump: F64, seed: Int) -> Outcome uses nothing {
   // A stable pulse is alone, is the last trip's output, and has held for the required trips.
@@ -82,6 +86,21 @@ pub fn simulate(design: Design, pump: F64, seed: Int) -> Outcome uses nothing {
   }
 
   claim if result is :valid(finding) { finding.history.size == advance.calls.size }
+
+  // Light is only said to have died away if less than a photon of it is left.
+  claim if result is :valid(finding) and finding.behavior is :collapsed {
+    last advance returned trip and is_under_one_photon(trip.next, design.grid())
+  }
+
+  // Light that has neither held nor died gets every trip that it's allowed.
+  claim if result is :valid(finding) and finding.behavior is not :collapsed {
+    Hold.observe returned true or advance.calls.size == design.settling.max_trips
+  }
+
+  // Several pulses are only called steady if they've held.
+  claim if result is :valid(finding) and finding.behavior is :multiple(_, _, true) {
+    Hold.observe returned true
+  }
 
   // Two pulses are never passed off as one.
   claim if result is :valid(finding) and finding.behavior is :stable {
@@ -171,6 +190,8 @@ fn advance(cavity: Cavity, field: Field, settling: Settling) -> Progress {
       and identical(result.output, Snapshot.of(trip.output, cavity.grid, settling.faintest_pulse))
   }
 
+  claim if succeeds and result.has_died { is_under_one_photon(result.next, cavity.grid) }
+
   trip = cavity.round_trip(field)
   output = Snapshot.of(trip.output, cavity.grid, settling.faintest_pulse)
   next = trip.circulating.centered(cavity.grid)
@@ -189,6 +210,8 @@ fn photon_pj(wavelength_nm: F64) -> F64 { planck_pj_per_thz * frequency_thz(wave
 // grow, as when a filter trims the noise. In light this faint the colors don't affect each other,
 // so one that lost on this trip will lose on every trip.
 fn is_dying_out(before: Field, after: Field, grid: Grid) -> Bool {
+  claim if succeeds and result { is_under_one_photon(after, grid) }
+
   is_faint = after.energy_pj(grid) < photon_pj(grid.center_nm)
   if not is_faint { return false }
 
