@@ -175,3 +175,15 @@ test "steps too short to count are refused, and don't loop forever" {
   fiber = Fiber { length_m: 1.0, beta2_ps2_per_km: 0.0, gamma_per_w_km: 1e300 }
   expect through(fiber, gaussian(test_grid(), 1.0, 1.0)) fails :overflow
 }
+
+test "a fiber with an enormous loss is crossed promptly, and leaves darkness" {
+  fiber = Fiber {
+    length_m: 4.0,
+    beta2_ps2_per_km: -22.0,
+    gamma_per_w_km: 1.3,
+    loss_db_per_km: 1e12,
+  }
+
+  grid = Grid.new(64, 16.0, 1550.0)
+  expect fiber.transmit(gaussian(grid, 1.0, 1.0), grid, StepLimits {}).energy_pj(grid) == 0.0
+}
