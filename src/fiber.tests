@@ -1,6 +1,8 @@
 // Each expected answer is a textbook's exact solution.
 import ./shapes { detuned, gaussian, mismatch, sech, test_grid }
 
+type Decades = Int where 6 <= it <= 12
+
 fn through(fiber: Fiber, take field: Field) -> Field {
   fiber.transmit(field, test_grid(), StepLimits {})
 }
@@ -186,4 +188,17 @@ test "a fiber with an enormous loss is crossed promptly, and leaves darkness" {
 
   grid = Grid.new(64, 16.0, 1550.0)
   expect fiber.transmit(gaussian(grid, 1.0, 1.0), grid, StepLimits {}).energy_pj(grid) == 0.0
+}
+
+test "once the light has gone, no loss, gain or length makes a fiber slow" (
+  loss: Decades,
+  gain: Decades,
+) {
+  grid = Grid.new(64, 16.0, 1550.0)
+  var amplifier = ideal_amplifier(50.0, 40.0)
+  amplifier.fiber.value.length_m = each(10.0, 1000.0)
+  amplifier.fiber.value.loss_db_per_km = F64(10).powi(loss)
+  dark = amplifier.transmit(gaussian(grid, 1.0, 1.0), grid, StepLimits {}, 1.0)
+  expect dark.energy_pj(grid) == 0.0
+  expect amplifier.transmit(dark, grid, StepLimits {}, F64(10).powi(gain)).energy_pj(grid) == 0.0
 }
