@@ -106,7 +106,13 @@ fn Medium.propagate(self, take input: Field, grid: Grid, limits: StepLimits) -> 
   var peak_w = peak_power(input.samples), remaining_m = @length_m
   var spectrum = input.into_spectrum(grid)
   while remaining_m > 0.0 {
-    step_m = min(remaining_m, @longest_step_m(peak_w, spectrum.energy_pj(grid), grid, limits))
+    // Darkness stays dark, and a loss that's enough to cause it may ask for billions more steps.
+    energy_pj = spectrum.energy_pj(grid)
+    if energy_pj == 0.0 {
+      return Field { samples: List.filled(grid.size, complex.zero) }
+    }
+
+    step_m = min(remaining_m, @longest_step_m(peak_w, energy_pj, grid, limits))
     makes_progress = remaining_m - step_m < remaining_m
     if not makes_progress { fail Invalid.overflow }
 
@@ -149,7 +155,8 @@ simd fn Medium.linear_factors(self, spectrum: Spectrum, half_m: F64, grid: Grid)
   if @gain is some(gain) {
     // Saturating by the energy in the middle of the step keeps the method second order.
     energy_pj = spectrum.energy_pj(grid)
-    overlap = light.average(spectrum.samples, at => gain.shape[at]) else return factors
+    overlap =
+      light.average(spectrum.samples, at => gain.shape[at]) else panic("darkness takes no steps")
     middle_pj = energy_pj * ((gain.per_m(energy_pj) * overlap - @loss_per_m) * half_m).exp()
     exponent = gain.per_m(middle_pj) * half_m / 2.0
     for at, edit factor in factors { factor = factor * (exponent * gain.shape[at]).exp() }
