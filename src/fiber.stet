@@ -103,6 +103,12 @@ fn Medium.propagate(self, take input: Field, grid: Grid, limits: StepLimits) -> 
       and Field.into_spectrum.calls.size == Medium.linear_factors.calls.size + 1
   }
 
+  // That goes for the last step too.
+  claim if succeeds {
+    Spectrum.into_field.calls.size >= Medium.linear_factors.calls.size
+      and Field.into_spectrum.calls.size == Medium.linear_factors.calls.size + 1
+  }
+
   var peak_w = peak_power(input.samples), remaining_m = @length_m
   var spectrum = input.into_spectrum(grid)
   while remaining_m > 0.0 {
