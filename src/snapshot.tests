@@ -44,3 +44,15 @@ test "an output has underflowed if any of its measurements has" {
   expect Snapshot { ..bright, powers_w: [0.0, 1e-300] }.has_underflowed()
   expect Snapshot { ..bright, spectrum_pj_per_thz: [1e-300, 0.0] }.has_underflowed()
 }
+
+test "a soliton that only just fits the frequency window has its true duration" {
+  grid = test_grid()
+  figures = Snapshot.of(sech(grid, 40.0, 0.08), grid, 0.01).figures(grid)
+  expect figures.duration_ps.is_near(1.76275 * 0.08, 0.001)
+}
+
+test "a pulse that only just fits the time window has its true bandwidth" {
+  grid = test_grid()
+  pulse = detuned(gaussian(grid, 1.0, 8.0), grid, grid.sample_thz() / 2.0)
+  expect Snapshot.of(pulse, grid, 0.01).figures(grid).bandwidth_thz.is_near(0.44127 / 8.0, 1e-4)
+}
