@@ -1,4 +1,9 @@
+import ./complex { rotation }
 import ./shapes { added, detuned, gaussian, sech, test_grid }
+
+// On the test grid, a Gaussian that's much narrower or wider than these reaches an edge. Even these
+// lose enough of their tails to change a width by 0.3%.
+type WidthInTenthsOfSamples = Int where 18 <= it <= 1250
 
 test "a Gaussian pulse has the textbook's figures, wherever it is" {
   grid = test_grid()
@@ -55,4 +60,32 @@ test "a pulse that only just fits the time window has its true bandwidth" {
   grid = test_grid()
   pulse = detuned(gaussian(grid, 1.0, 8.0), grid, grid.sample_thz() / 2.0)
   expect Snapshot.of(pulse, grid, 0.01).figures(grid).bandwidth_thz.is_near(0.44127 / 8.0, 1e-4)
+}
+
+test "a Gaussian's figures are right to 0.5%, however few samples wide it or its spectrum is" (
+  in_time: WidthInTenthsOfSamples,
+  in_color: WidthInTenthsOfSamples,
+  delay: u8,
+  detuning: u8,
+) {
+  grid = test_grid()
+  duration_ps = F64(in_time) / 10.0 * grid.sample_ps()
+  narrowest_thz = 0.441271 / duration_ps
+  bandwidth_thz = max(F64(in_color) / 10.0 * grid.sample_thz(), narrowest_thz)
+  offset_thz = F64(detuning) / 256.0 * grid.sample_thz()
+  at_ps = F64(delay) / 256.0 * grid.sample_ps()
+
+  // A chirp widens the spectrum, and leaves the power alone.
+  chirp = ((bandwidth_thz / narrowest_thz).powi(2) - 1.0).sqrt()
+  var pulse = detuned(gaussian(grid, 50.0, duration_ps, at_ps), grid, offset_thz)
+  for at, edit sample in pulse.samples {
+    phase = 2.0 * F64(2).ln() * chirp * ((grid.time_ps(at) - at_ps) / duration_ps).powi(2)
+    sample = sample * rotation(phase)
+  }
+
+  figures = Snapshot.of(pulse, grid, 0.01).figures(grid)
+  expect figures.duration_ps.is_near(duration_ps, 0.005 * duration_ps)
+  expect figures.peak_w.is_near(50.0, 0.25)
+  expect figures.bandwidth_thz.is_near(bandwidth_thz, 0.005 * bandwidth_thz)
+  expect figures.center_nm.is_near(grid.wavelength_nm(offset_thz), 0.005 * figures.bandwidth_nm)
 }
