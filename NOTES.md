@@ -34,8 +34,11 @@
   irregular, and the period is an average. Light that's in several pieces all through that quarter
   is double or multiple, even if it oscillates.
 - A width runs between the outermost half-maximum points, and a spectrum's center is midway.
+- The figures follow the light between its samples. The plots, the peaks listed above them and the
+  JSON traces are the samples themselves, so their peak may be a little lower.
 - An amplifier's band is centered on the cavity's wavelength.
 - A map uses seeds 1, 2, 3 and so on, rounds its pumps to 12 digits, prints when every run has
   ended, and exits with 0 even if some were invalid.
 - A cavity file is refused if it has an unknown field, if its frequency window reaches zero, or if
-  `samples` is outside 64 to 16,777,216. The most take about 1.5 GB for each run in progress.
+  `samples` is outside 64 to 16,777,216. The most take about 2.2 GB for each run in progress,
+  and 4 GB with `run --json`.

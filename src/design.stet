@@ -8,7 +8,7 @@ import ./hold { Settling }
 import ./noise { Noise }
 import ./numbers { Positive }
 
-// With fewer, an edge would be under four samples wide. The most take about 1.5 GB for each run.
+// With fewer, an edge would be under four samples wide. The most take about 2.2 GB for each run.
 pub type Samples = Int
   where 64 <= it <= 1 << 24 and is_power_of_two(it), "must be a power of two from 64 to 16777216"
 

@@ -1,3 +1,5 @@
+import ./light { Field }
+
 const strict = Settling { hold_trips: 3, energy_tolerance: 0.01, shape_tolerance: 0.01 }
 
 fn steady() -> Snapshot {
@@ -6,6 +8,7 @@ fn steady() -> Snapshot {
     pulses: 1,
     powers_w: [1.0, 8.0, 1.0],
     spectrum_pj_per_thz: [2.0, 6.0, 2.0],
+    field: Field { samples: [] },
   }
 }
 
@@ -53,6 +56,13 @@ test "a creep that's small on each trip never holds" {
 }
 
 test "darkness never holds" {
-  dark = Snapshot { energy_pj: 0.0, pulses: 0, powers_w: [0.0], spectrum_pj_per_thz: [0.0] }
+  dark = Snapshot {
+    ..steady(),
+    energy_pj: 0.0,
+    pulses: 0,
+    powers_w: [0.0],
+    spectrum_pj_per_thz: [0.0],
+  }
+
   expect settles_on(List.filled(9, dark)) is none
 }

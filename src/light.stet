@@ -2,7 +2,7 @@
 //
 // The signs are those of Agrawal's Nonlinear Fiber Optics: a field is a sum of e^(-i omega t).
 import json { Json }
-import math { tau }
+import math { pi, tau }
 import ./complex { Complex, rotation }
 import ./grid { Grid, edges_per_window }
 
@@ -61,6 +61,29 @@ pub fn Field.powers_w(self) -> List<F64> {
   claim every power in result { not power < 0.0 }
 
   @samples.map(sample => sample.power())
+}
+
+// The power at a position between two samples. Light that's clear of the edges of its frequency
+// window is a sum of sinc pulses, one for each sample.
+pub fn Field.power_between(self, position: F64) -> F64 {
+  require position != position.floor()
+
+  var sum = complex.zero
+  for at, sample in @samples {
+    sign = if at % 2 == 0 { 1.0 } else { -1.0 }
+    sum = sum + sample * (sign / (position - F64(at)))
+  }
+
+  (sum * ((pi * position).sin() / pi)).power()
+}
+
+// The power that the spectrum would have at a position between two of its samples. It's one term
+// of the Fourier transform, by Horner's rule.
+pub fn Field.spectrum_power_between(self, position: F64) -> F64 {
+  turn = rotation(tau * (position / F64(@samples.size) - 0.5))
+  var sum = complex.zero
+  for sample in reverse @samples { sum = sum * turn + sample }
+  (sum * (1.0 / F64(@samples.size).sqrt())).power()
 }
 
 // Multiplies the energy by `ratio`.

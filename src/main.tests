@@ -24,7 +24,7 @@ test "reports a stable pulse's duration, energy and spectrum" with scenarios {
     )
     expect result.stdout.contains("\nenergy          74.4 pJ\n")
     expect result.stdout.contains("\nduration        0.35")
-    expect result.stdout.contains("\nbandwidth       10.03 nm")
+    expect result.stdout.contains("\nbandwidth       10.02 nm")
     expect result.stdout.contains("\nSpectrum\n") and result.stdout.contains("  1550.00 nm  ")
   })
 }
@@ -67,7 +67,7 @@ test "maps behavior against pump strength" with scenarios {
           pump           seed  verdict    trips  details
           0.5               1  collapsed     15
           0.75              1  invalid       30  time edge
-          1                 1  stable        57  0.3594 ps, 74.4 pJ, 10.03 nm
+          1                 1  stable        57  0.3583 ps, 74.4 pJ, 10.02 nm
           1.25              1  breathing    100  peak swings 22.10% every 2.0 trips
 
           Pumps that were stable from every seed: 1

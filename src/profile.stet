@@ -8,6 +8,9 @@ import ./numbers { halving_keeps_order }
 // That's about Rayleigh's criterion.
 const separating_dip = 0.75
 
+// A hump is measured from at least this many points, which puts it within about a part in 100,000.
+const points_per_hump = 256
+
 pub fn peak(powers: [F64]) -> F64 {
   claim any power in powers { identical(power, result) }
   claim result.is_nan() or every power in powers { power <= result }
@@ -109,9 +112,35 @@ fn reach(inside: F64, outside: F64?, level: F64) -> F64 {
   if outside is some(lower) { (inside - level) / (inside - lower) } else { 0.0 }
 }
 
+pub data Hump { peak: F64, half_power: Span }
+
+// A valid run's pulse or spectrum may be under two samples wide, and straight lines between those
+// would misjudge it by a quarter. So `power_between` fills in the curve where it's bright.
+pub fn measure_hump(powers: [F64], power_between: fn(F64) -> F64) -> Hump {
+  bright = span_above(powers, 0.25)
+  first = bright.start.floor().to_int() else panic("a span lies among the samples")
+  last = bright.end.ceil().to_int() else panic("a span lies among the samples")
+  per_sample = points_per_hump.ceil_div(last - first)
+  points = List.filled_by((last - first) * per_sample + 1, at => {
+    if at % per_sample == 0 {
+      powers[first + at / per_sample]
+    } else {
+      power_between(F64(first) + F64(at) / F64(per_sample))
+    }
+  })
+
+  span = span_above(points, 0.5)
+  Hump {
+    peak: peak(points),
+    half_power: Span {
+      start: F64(first) + span.start / F64(per_sample),
+      end: F64(first) + span.end / F64(per_sample),
+    },
+  }
+}
+
 // The share of the energy that lies more than two widths from the middle of the pulse.
-pub fn pedestal_share(powers: [F64]) -> F64 {
-  half_power = span_above(powers, 0.5)
+pub fn pedestal_share(powers: [F64], half_power: Span) -> F64 {
   var outside = 0.0
   for at, power in powers {
     if (F64(at) - half_power.middle()).abs() > 2.0 * half_power.width() { outside += power }

@@ -57,8 +57,9 @@ test "a width is measured between the outermost crossings" {
 }
 
 test "a pedestal is the energy far from the pulse" {
-  expect pedestal_share([1.0, 0.0, 0.0, 8.0, 0.0, 0.0, 1.0]) == 0.2
-  expect pedestal_share([0.0, 1.0, 0.0, 8.0, 0.0, 1.0, 0.0]) == 0.0
+  pulse = Span { start: 2.5, end: 3.5 }
+  expect pedestal_share([1.0, 0.0, 0.0, 8.0, 0.0, 0.0, 1.0], pulse) == 0.2
+  expect pedestal_share([0.0, 1.0, 0.0, 8.0, 0.0, 1.0, 0.0], pulse) == 0.0
 }
 
 test "a shape doesn't depend on its energy" {

@@ -10,6 +10,7 @@ pub data Snapshot {
   pulses: Int,
   powers_w: List<F64>,  // Centered in the time window.
   spectrum_pj_per_thz: List<F64>,
+  field: Field,  // The light itself, which gives both curves between their samples.
 }
 
 pub fn Snapshot.of(take output: Field, grid: Grid, faintest_pulse: F64) -> Snapshot {
@@ -17,7 +18,8 @@ pub fn Snapshot.of(take output: Field, grid: Grid, faintest_pulse: F64) -> Snaps
   claim if succeeds {
     seen = (old output).centered(grid)
     colors = seen.into_spectrum(grid).samples
-    identical(result.energy_pj, seen.energy_pj(grid))
+    identical(result.field, seen)
+      and identical(result.energy_pj, seen.energy_pj(grid))
       and identical(result.powers_w, seen.samples.map(sample => sample.power()))
       and identical(
         result.spectrum_pj_per_thz,
@@ -42,11 +44,12 @@ pub fn Snapshot.of(take output: Field, grid: Grid, faintest_pulse: F64) -> Snaps
   pulses = profile.count_pulses(powers_w, faintest_pulse)
 
   density = grid.sample_ps() / grid.sample_thz()
-  spectrum_pj_per_thz = field.into_spectrum(grid).samples.map(sample => sample.power() * density)
+  spectrum_pj_per_thz =
+    (copy field).into_spectrum(grid).samples.map(sample => sample.power() * density)
   is_finite = energy_pj.is_finite() and math.sum(spectrum_pj_per_thz).is_finite()
   if not is_finite { fail Invalid.overflow }
 
-  Snapshot { energy_pj, pulses, powers_w, spectrum_pj_per_thz }
+  Snapshot { energy_pj, pulses, powers_w, spectrum_pj_per_thz, field }
 }
 
 // This close to the smallest F64, samples lose their digits, and a second pulse could round to 0.
@@ -70,15 +73,20 @@ pub data Figures {
 pub Figures is Json
 
 pub fn Snapshot.figures(self, grid: Grid) -> Figures {
-  duration_ps = profile.span_above(@powers_w, 0.5).width() * grid.sample_ps()
-  band = profile.span_above(@spectrum_pj_per_thz, 0.5)
+  pulse = profile.measure_hump(@powers_w, at => @field.power_between(at))
+  duration_ps = pulse.half_power.width() * grid.sample_ps()
+
+  density = grid.sample_ps() / grid.sample_thz()
+  spectrum =
+    profile.measure_hump(@spectrum_pj_per_thz, at => @field.spectrum_power_between(at) * density)
+  band = spectrum.half_power
   bandwidth_thz = band.width() * grid.sample_thz()
   center_nm = grid.wavelength_nm(grid.offset_thz(0) + band.middle() * grid.sample_thz())
   Figures {
     duration_ps,
     energy_pj: @energy_pj,
-    peak_w: profile.peak(@powers_w),
-    pedestal_share: profile.pedestal_share(@powers_w),
+    peak_w: pulse.peak,
+    pedestal_share: profile.pedestal_share(@powers_w, pulse.half_power),
     center_nm,
     bandwidth_nm: bandwidth_thz * nm_per_thz(center_nm),
     bandwidth_thz,

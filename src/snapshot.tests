@@ -42,6 +42,7 @@ test "an output has underflowed if any of its measurements has" {
     pulses: 1,
     powers_w: [0.0, 1e-280],
     spectrum_pj_per_thz: [1e-280, 0.0],
+    field: Field { samples: [] },
   }
 
   expect not bright.has_underflowed()
@@ -59,7 +60,9 @@ test "a soliton that only just fits the frequency window has its true duration" 
 test "a pulse that only just fits the time window has its true bandwidth" {
   grid = test_grid()
   pulse = detuned(gaussian(grid, 1.0, 8.0), grid, grid.sample_thz() / 2.0)
-  expect Snapshot.of(pulse, grid, 0.01).figures(grid).bandwidth_thz.is_near(0.44127 / 8.0, 1e-4)
+
+  // It would be 0.055159 THz if the window didn't cut off its tails.
+  expect Snapshot.of(pulse, grid, 0.01).figures(grid).bandwidth_thz.is_near(0.055323, 1e-5)
 }
 
 test "a Gaussian's figures are right to 0.5%, however few samples wide it or its spectrum is" (
@@ -88,4 +91,10 @@ test "a Gaussian's figures are right to 0.5%, however few samples wide it or its
   expect figures.peak_w.is_near(50.0, 0.25)
   expect figures.bandwidth_thz.is_near(bandwidth_thz, 0.005 * bandwidth_thz)
   expect figures.center_nm.is_near(grid.wavelength_nm(offset_thz), 0.005 * figures.bandwidth_nm)
+}
+
+test "the brightest and faintest light that can be computed has the same widths" {
+  grid = test_grid()
+  figures = Snapshot.of(gaussian(grid, each(1e-280, 5e306), 0.8), grid, 0.01).figures(grid)
+  expect figures.time_bandwidth_product.is_near(0.4413, 0.0001)
 }
