@@ -8,6 +8,14 @@
   end reaches the edge of the frequency window, which the spec makes invalid.
 - **What does pump strength change?** Here it multiplies each amplifier's small-signal gain in dB.
   Some papers scale the saturation energy instead.
+- **How clean must a stable pulse be?** One hump that holds is stable, whatever its pedestal, and so
+  is one that creeps by less than the tolerances during the hold. Should a large pedestal have its
+  own verdict, and is a hold of 100 trips long enough by default?
+- **Is light that keeps splitting and merging "breathing"?** It is here, if it's one pulse on even
+  one trip of the last quarter, and the report doesn't give its count of pulses. The alternative is
+  to call it multiple, and keep breathing for a pulse that stays single.
+- **Should a run that would take days be refused?** There's no limit on steps, so a `max_length_m`
+  or `max_phase_rad` of 1e-9 is obeyed in silence. A limit could refuse a real, very long cavity.
 
 ## Rules that must always hold
 1. Each round trip visits every part exactly once, in the order that I listed them.
@@ -36,6 +44,8 @@
 - A width runs between the outermost half-maximum points, and a spectrum's center is midway.
 - The figures follow the light between its samples. The plots, the peaks listed above them and the
   JSON traces are the samples themselves, so their peak may be a little lower.
+- A step's length is chosen from the peak power in the step before, so light that's growing or
+  narrowing can pass `max_phase_rad`. In the examples it does by up to 15%.
 - An amplifier's band is centered on the cavity's wavelength.
 - A map uses seeds 1, 2, 3 and so on, rounds its pumps to 12 digits, prints when every run has
   ended, and exits with 0 even if some were invalid.
