@@ -101,6 +101,13 @@ test "a pair that keeps moving is still a pair" {
   expect judge_trend(history, Settling {}) == :multiple(2, 2, has_held: false)
 }
 
+test "a pair that overlaps on one trip is still a pair" {
+  var history =
+    List.filled_by(40, trip => Reading { energy_pj: F64(5 + trip % 2), peak_w: 1.0, pulses: 2 })
+  history[35].pulses = 1
+  expect judge_trend(history, Settling {}) == :multiple(1, 2, has_held: false)
+}
+
 test "a laser doesn't collapse just because its filter trims the faint noise that it starts from" {
   var laser = design.parse(quick_laser)
   laser.noise.energy_pj = 1e-7
