@@ -7,7 +7,7 @@ import ./light { Field, Invalid }
 import ./noise { Noise }
 import ./profile
 import ./snapshot { Figures, Snapshot }
-import ./trend { Breathing, Reading }
+import ./trend { Breathing, Reading, is_mostly_split, late_counts }
 
 const planck_pj_per_thz = 6.62607015e-10
 
@@ -107,6 +107,23 @@ pub fn simulate(design: Design, pump: F64, seed: Int) -> Outcome uses nothing {
     not profile.has_two_pulses(finding.output.powers_w, design.settling.faintest_pulse)
   }
 
+  // Light that has broken up is never called breathing.
+  claim if result is :valid(finding) and finding.behavior is :breathing(_) {
+    not is_mostly_split(finding.history)
+  }
+
+  // Light that neither holds nor dies is judged by its history, which has each trip's own count.
+  claim if result is :valid(finding) and finding.behavior is not :collapsed {
+    Hold.observe returned true
+      or identical(finding.behavior, judge_trend(finding.history, design.settling))
+  }
+
+  claim if result is :valid(finding) {
+    last Hold.observe(judge, _) returned _
+      and judge.seen.size == finding.history.size
+      and every at, reading in finding.history { reading.pulses == judge.seen[at].pulses }
+  }
+
   // Every trip is made in the designer's cavity, at this pump, and measured by their settings.
   claim before advance(used, _, settling) {
     identical(used, design.cavity(pump)) and identical(settling, design.settling)
@@ -141,6 +158,7 @@ pub fn simulate(design: Design, pump: F64, seed: Int) -> Outcome uses nothing {
     invariant advance.calls.size == Hold.observe.calls.size
     invariant history.size == advance.calls.size and history.size < design.settling.max_trips
     invariant not (Hold.observe returned true)
+    invariant every at, reading in history { reading.pulses == hold.seen[at].pulses }
 
     progress = advance(cavity, field, design.settling) catch reason {
       return :invalid(reason, history.size + 1)
@@ -229,6 +247,21 @@ fn is_dying_out(before: Field, after: Field, grid: Grid) -> Bool {
 // A second pulse or an oscillation may last for hundreds of trips and then fade, so these are only
 // judged once every trip has been used.
 fn judge_trend(history: [Reading], settling: Settling) -> Behavior {
+  spec oscillates = trend.breathing(history, settling) is not none
+  spec ends_as_one = history.last() is some(reading) and reading.pulses == 1
+
+  // Light that's mostly split is several pulses, unless it may be settling into one.
+  claim (result is :multiple(_, _, _))
+    == (is_mostly_split(history) and (oscillates or not ends_as_one))
+  claim (result is :breathing(_)) == (oscillates and not is_mostly_split(history))
+  claim result is :multiple(_, _, false) | :breathing(_) | :unsettled
+
+  // The range is that of the whole quarter, even if it starts at 1.
+  claim if result is :multiple(fewest, most, _) {
+    counts = late_counts(history)
+    counts.has(fewest) and counts.has(most) and every count in counts { fewest <= count <= most }
+  }
+
   if trend.pulse_counts(history) is some((fewest, most)) and fewest >= 2 {
     :multiple(fewest, most, has_held: false)
   } else if trend.breathing(history, settling) is some(breathing) {

@@ -18,6 +18,19 @@ const sustained_share = 0.9
 // An oscillation has stopped once the wait for its next rise is this many times the longest so far.
 const overdue_factor = 2
 
+// The number of pulses on each trip of the run's last quarter.
+pub spec fn late_counts(history: [Reading]) -> [Int] {
+  history[history.size - history.size / 4..].map(reading => reading.pulses)
+}
+
+pub spec fn split_trips(history: [Reading]) -> Int {
+  late_counts(history).count(pulses => pulses >= 2)
+}
+
+pub spec fn is_mostly_split(history: [Reading]) -> Bool {
+  4 * split_trips(history) > 3 * late_counts(history).size
+}
+
 // The fewest and the most pulses in the last quarter of the run.
 pub fn pulse_counts(history: [Reading]) -> (Int, Int)? {
   counts = history.last_items(history.size / 4).map(reading => reading.pulses)
