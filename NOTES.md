@@ -11,9 +11,6 @@
 - **How clean must a stable pulse be?** One hump that holds is stable, whatever its pedestal, and so
   is one that creeps by less than the tolerances during the hold. Should a large pedestal have its
   own verdict, and is a hold of 100 trips long enough by default?
-- **Is light that keeps splitting and merging "breathing"?** It is here, if it's one pulse on even
-  one trip of the last quarter, and the report doesn't give its count of pulses. The alternative is
-  to call it multiple, and keep breathing for a pulse that stays single.
 - **Should a run that would take days be refused?** There's no limit on steps, so a `max_length_m`
   or `max_phase_rad` of 1e-9 is obeyed in silence. A limit could refuse a real, very long cavity.
 
@@ -26,6 +23,8 @@
    figures for a pulse.
 5. The figures are what the physics gives, and only an amplifier ever adds energy.
 6. The same cavity, pump and seed give the same answer, in a map or in a run of its own.
+7. Light that's split on more than three quarters of its last quarter's trips is never called
+   breathing.
 
 ## Other rules that a user would notice
 - After each trip the time window is centered on the light, so a pulse that only drifts is stable.
@@ -39,8 +38,7 @@
   share of the energy that's more than two durations from the pulse's middle.
 - Breathing needs two rises in the run's last quarter, with at least 90% of the swing of the quarter
   before. The run must end within twice their longest spacing of the last rise. They may be
-  irregular, and the period is an average. Light that's in several pieces all through that quarter
-  is double or multiple, even if it oscillates.
+  irregular, and the period is an average.
 - A width runs between the outermost half-maximum points, and a spectrum's center is midway.
 - The figures follow the light between its samples. The plots, the peaks listed above them and the
   JSON traces are the samples themselves, so their peak may be a little lower.

@@ -33,6 +33,9 @@ pub fn Outcome.trips(self) -> Int {
 
 pub fn Outcome.verdict(self) -> Str {
   claim (result == "stable") == (self is :valid(found) and found.behavior is :stable)
+  claim (result == "breathing") == (self is :valid(found) and found.behavior is :breathing(_))
+  claim (result == "unsettled") == (self is :valid(found) and found.behavior is :unsettled)
+  claim (result == "double") == (self is :valid(found) and found.behavior is :multiple(_, 2, _))
   claim (result == "invalid") == (self is :invalid(_, _))
 
   :valid(finding) = self else return "invalid"
@@ -262,10 +265,14 @@ fn judge_trend(history: [Reading], settling: Settling) -> Behavior {
     counts.has(fewest) and counts.has(most) and every count in counts { fewest <= count <= most }
   }
 
-  if trend.pulse_counts(history) is some((fewest, most)) and fewest >= 2 {
-    :multiple(fewest, most, has_held: false)
-  } else if trend.breathing(history, settling) is some(breathing) {
-    :breathing(breathing)
+  breathing = trend.breathing(history, settling)
+  may_be_settling = breathing is none and history.last()?.pulses == 1
+  if trend.split(history) is some(split)
+      and 4 * split.trips > 3 * split.of
+      and not may_be_settling {
+    :multiple(split.fewest, split.most, has_held: false)
+  } else if breathing is some(found) {
+    :breathing(found)
   } else {
     :unsettled
   }

@@ -108,6 +108,30 @@ test "a pair that overlaps on one trip is still a pair" {
   expect judge_trend(history, Settling {}) == :multiple(1, 2, has_held: false)
 }
 
+// The verdict on a run of 35 trips, whose last quarter is these eight counts of pulses. Before
+// that, it had nine.
+fn judge_ending(counts: [Int; 8], oscillates: Bool) -> Behavior {
+  history = List.filled_by(35, trip => Reading {
+    energy_pj: if oscillates { F64(5 + trip % 2) } else { F64(1 + trip) },
+    peak_w: 1.0,
+    pulses: if trip < 27 { 9 } else { counts[trip - 27] },
+  })
+
+  judge_trend(history, Settling {})
+}
+
+test "light must be split on more than three quarters of the trips to be several pulses" {
+  expect judge_ending([1, 2, 2, 3, 2, 2, 2, 2], each(false, true)) == :multiple(1, 3, false)
+  expect judge_ending([1, 1, 2, 3, 2, 2, 2, 2], oscillates: true) is :breathing(_)
+  expect judge_ending([1, 1, 2, 3, 2, 2, 2, 2], oscillates: false) == :unsettled
+}
+
+test "split light that ends as one pulse may be settling, unless it oscillates" {
+  expect judge_ending([2, 2, 2, 2, 2, 2, 2, 1], oscillates: false) == :unsettled
+  expect judge_ending([2, 2, 2, 2, 2, 2, 2, 1], oscillates: true) == :multiple(1, 2, false)
+  expect judge_ending([2, 2, 2, 2, 2, 2, 1, 2], oscillates: false) == :multiple(1, 2, false)
+}
+
 test "a laser doesn't collapse just because its filter trims the faint noise that it starts from" {
   var laser = design.parse(quick_laser)
   laser.noise.energy_pj = 1e-7

@@ -8,6 +8,10 @@ pub data Reading { energy_pj: F64, peak_w: F64, pulses: Int }
 // A swing is the difference between the highest and lowest values, as a share of the highest.
 pub data Breathing { period_trips: F64, energy_swing: F64, peak_swing: F64 }
 
+// The output had two or more pulses on `trips` of the last `of` trips. `fewest` and `most` are its
+// counts of pulses over all of those.
+pub data Split { trips: Int, of: Int, fewest: Int, most: Int }
+
 pub Reading is Json
 pub Breathing is Json
 
@@ -31,10 +35,12 @@ pub spec fn is_mostly_split(history: [Reading]) -> Bool {
   4 * split_trips(history) > 3 * late_counts(history).size
 }
 
-// The fewest and the most pulses in the last quarter of the run.
-pub fn pulse_counts(history: [Reading]) -> (Int, Int)? {
+// How often the light was in several pulses in the last quarter of the run, if it ever was.
+pub fn split(history: [Reading]) -> Split? {
   counts = history.last_items(history.size / 4).map(reading => reading.pulses)
-  (try counts.min(), try counts.max())
+  trips = counts.count(pulses => pulses >= 2)
+  if trips == 0 { return none }
+  Split { trips, of: counts.size, fewest: try counts.min(), most: try counts.max() }
 }
 
 pub fn breathing(history: [Reading], settling: Settling) -> Breathing? {

@@ -49,14 +49,16 @@ test "energy and peak power are each judged by their own tolerance" {
 test "pulses are counted over the last quarter" {
   var history = List.filled(40, Reading { energy_pj: 1.0, peak_w: 1.0, pulses: 2 })
   history[29].pulses = 3
-  expect pulse_counts(history) == (2, 2)
+  expect split(history) == Split { trips: 10, of: 10, fewest: 2, most: 2 }
   history[30].pulses = 3
-  expect pulse_counts(history) == (2, 3)
+  expect split(history) == Split { trips: 10, of: 10, fewest: 2, most: 3 }
+  history[39].pulses = 1
+  expect split(history) == Split { trips: 9, of: 10, fewest: 1, most: 3 }
 }
 
 test "a very short run shows no trend" {
   history = List.filled(each(0..4), Reading { energy_pj: 1.0, peak_w: 1.0, pulses: 2 })
-  expect pulse_counts(history) is none and breathing(history, Settling {}) is none
+  expect split(history) is none and breathing(history, Settling {}) is none
 }
 
 test "a pulse that lurched twice as it split, and has been quiet since, isn't breathing" {
