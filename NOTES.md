@@ -25,6 +25,7 @@
 6. The same cavity, pump and seed give the same answer, in a map or in a run of its own.
 7. Light that's split on more than three quarters of its last quarter's trips is never called
    breathing.
+8. A breathing or unsettled report never hides that the light was split in that quarter.
 
 ## Other rules that a user would notice
 - After each trip the time window is centered on the light, so a pulse that only drifts is stable.

@@ -68,7 +68,7 @@ test "maps behavior against pump strength" with scenarios {
           0.5               1  collapsed     15
           0.75              1  invalid       30  time edge
           1                 1  stable        57  0.3583 ps, 74.4 pJ, 10.02 nm
-          1.25              1  breathing    100  peak swings 22.10% every 2.0 trips
+          1.25              1  breathing    100  peak swings 22.10% every 2.0 trips, split on 12 of 25 trips
 
           Pumps that were stable from every seed: 1
 

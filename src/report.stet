@@ -18,6 +18,12 @@ pub fn of_run(design: Design, outcome: Outcome) -> Text {
     :valid(finding) => lines.push(explain(finding.behavior, design.settling.hold_trips))
   }
 
+  if outcome.split() is some(split) {
+    lines.push(
+      "It was split on {split.trips} of the last {split.of} trips, into at most {split.most} pulses."
+    )
+  }
+
   if outcome.figures(grid) is some(figures) { lines.push(data_sheet(figures)) }
   if outcome is :valid(finding) and finding.behavior is not :collapsed {
     lines.push(picture(finding.output, grid, design.settling.faintest_pulse))
@@ -120,6 +126,13 @@ fn map_row(pump: Str, seed: Str, verdict: Str, trips: Str, remark: Str) -> Text 
 }
 
 fn details(summary: Summary) -> Text {
+  found = verdict_details(summary)
+  split = summary.split else return found
+  remark = "split on {split.trips} of {split.of} trips"
+  if found.is_empty() { remark } else { "{found}, {remark}" }
+}
+
+fn verdict_details(summary: Summary) -> Text {
   if summary.figures is some(pulse) {
     "{figure(pulse.duration_ps)} ps, {figure(pulse.energy_pj)} pJ, {figure(pulse.bandwidth_nm)} nm"
   } else if summary.pulses is some(pulses) {

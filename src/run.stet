@@ -7,7 +7,7 @@ import ./light { Field, Invalid }
 import ./noise { Noise }
 import ./profile
 import ./snapshot { Figures, Snapshot }
-import ./trend { Breathing, Reading, is_mostly_split, late_counts }
+import ./trend { Breathing, Reading, Split, is_mostly_split, late_counts, split_trips }
 
 const planck_pj_per_thz = 6.62607015e-10
 
@@ -57,6 +57,30 @@ pub fn Outcome.figures(self, grid: Grid) -> Figures? {
 
   if self is :valid(finding) and finding.behavior is :stable {
     finding.output.figures(grid)
+  } else {
+    none
+  }
+}
+
+// How often the light was split, for the verdicts that don't give a count of pulses.
+pub fn Outcome.split(self) -> Split? {
+  // A breathing or unsettled run never hides a split trip in its last quarter, and no other has
+  // this.
+  claim (result is not none)
+    == (self is :valid(found)
+      and found.behavior is :breathing(_) | :unsettled
+      and any count in late_counts(found.history) { count >= 2 })
+
+  claim if result is some(split) and self is :valid(found) {
+    counts = late_counts(found.history)
+    split.trips == split_trips(found.history)
+      and split.of == counts.size
+      and counts.has(split.most)
+      and every count in counts { count <= split.most }
+  }
+
+  if self is :valid(finding) and finding.behavior is :breathing(_) | :unsettled {
+    trend.split(finding.history)
   } else {
     none
   }

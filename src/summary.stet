@@ -7,8 +7,9 @@ import ./snapshot { Figures }
 import ./trend { Breathing }
 
 pub data Pulses { fewest: Int, most: Int, has_held: Bool }
+pub data SplitTrips { trips: Int, of: Int, most: Int }
 
-// Each optional field is there only for its own verdict.
+// Each optional field is there only for its own verdicts.
 pub data Summary {
   pump: F64,
   seed: Int,
@@ -18,6 +19,7 @@ pub data Summary {
   pulses: Pulses? = none,
   breathing: Breathing? = none,
   reason: Invalid? = none,
+  split: SplitTrips? = none,
 }
 
 pub Summary is Json
@@ -27,6 +29,10 @@ pub fn Summary.of(outcome: Outcome, grid: Grid, pump: F64, seed: Int) -> Summary
   claim identical(result.pump, pump) and result.seed == seed
   claim identical(result.figures, outcome.figures(grid))
   claim (result.figures is not none) == (result.verdict == "stable")
+  claim match outcome.split() {
+    some(split) => result.split == SplitTrips { trips: split.trips, of: split.of, most: split.most }
+    none => result.split is none
+  }
 
   var summary = Summary {
     pump,
@@ -34,6 +40,8 @@ pub fn Summary.of(outcome: Outcome, grid: Grid, pump: F64, seed: Int) -> Summary
     verdict: outcome.verdict(),
     trips: outcome.trips(),
     figures: outcome.figures(grid),
+    split: outcome.split()
+      .map(split => SplitTrips { trips: split.trips, of: split.of, most: split.most }),
   }
 
   match outcome {
