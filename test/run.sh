@@ -41,3 +41,8 @@ expect_text err 'no such file or folder'
 
 expect_exit 0 "$PROGRAM" --help
 expect_text out usage
+
+to_full_disk() { "$PROGRAM" "$@" > /dev/full; }
+
+expect_exit 3 to_full_disk --help
+expect_exit 3 to_full_disk run --help
