@@ -1,6 +1,6 @@
 // These tests run the real main on a simulated machine.
 import json { Json }
-import server/scenarios { CommandResult, run_command }
+import server/scenarios { CommandResult, run_command, start_command }
 import ./lasers { quick_laser }
 
 data Row is Json { pump: F64, seed: Int }
@@ -56,6 +56,29 @@ test "bad input exits with 2, and says where it's wrong" with scenarios {
     expect run_command("run x")
       == CommandResult { exit_code: 2, stderr: "roundtrip: x: no such file or folder\n" }
     expect run_command("run laser.json --pump -1").exit_code == 2
+  })
+}
+
+test "whatever is being printed, losing it exits with 3" with scenarios {
+  arguments = each(
+    "--help",
+    "-h",
+    "help",
+    "help map",
+    "run --help",
+    "map --help",
+    "run laser.json --pump 0",
+    "run laser.json --pump 0 --json",
+    "run laser.json --pump 10",
+    "map laser.json --to 0.1 --points 2 --seeds 1",
+    "map laser.json --to 0.1 --points 2 --seeds 1 --json",
+  )
+
+  with_tool(() => {
+    tool = start_command(arguments)
+    tool.close_output()
+    expect tool.wait_for_exit(1s) == 3
+    expect tool.stderr().starts_with("roundtrip: the output is incomplete: ")
   })
 }
 
