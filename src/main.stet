@@ -44,13 +44,19 @@ const lost_output_code: u8 = 3
 type Failure { code: u8, message: Text }
 
 fn main() -> u8 {
-  command = cli.read<Command>("roundtrip") catch e { return cli.report(e) }
-  perform(command) catch failure {
+  perform_command_line() catch failure {
     io.report(failure.code, "roundtrip: {system.unquoted_line(failure.message)}")
   }
 }
 
-fn perform(command: Command) -> u8 {
+fn perform_command_line() -> u8 {
+  // The help goes through `print` too, so that losing it is noticed.
+  command = cli.read<Command>("roundtrip", prints_help: false) catch e {
+    if e.reason is not :help { return cli.report(e) }
+    print(e.help.map(line => "{line}\n").join(""))
+    return 0
+  }
+
   match command {
     :run(file, options) => run_once(load(file), options)
     :map(file, options) => map_pumps(load(file), options)

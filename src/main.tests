@@ -59,6 +59,23 @@ test "bad input exits with 2, and says where it's wrong" with scenarios {
   })
 }
 
+test "help is printed for the command that was named" with scenarios {
+  with_tool(() => {
+    expect run_command("--help") == CommandResult {
+      stdout: """
+        usage: roundtrip COMMAND
+        Finds out whether a laser cavity forms a single pulse from noise.
+          run CAVITY  circulate noise, and report what it settles into
+          map CAVITY  map the behavior against pump strength
+          -h, --help
+
+        """,
+    }
+
+    expect run_command("run --help").stdout.starts_with("usage: roundtrip run [options] CAVITY\n")
+  })
+}
+
 test "whatever is being printed, losing it exits with 3" with scenarios {
   arguments = each(
     "--help",
