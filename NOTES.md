@@ -38,8 +38,8 @@
   So side lobes above `faintest_pulse` count. A smooth pedestal doesn't, and is reported as the
   share of the energy that's more than two durations from the pulse's middle.
 - Breathing needs two rises in the run's last quarter, with at least 90% of the swing of the quarter
-  before. The run must end within twice their longest spacing of the last rise. They may be
-  irregular, and the period is an average.
+  before. The run must end within twice their longest spacing of the last rise, counting that
+  rise's own trip. They may be irregular, and the period is an average.
 - A width runs between the outermost half-maximum points, and a spectrum's center is midway.
 - The figures follow the light between its samples. The plots, the peaks listed above them and the
   JSON traces are the samples themselves, so their peak may be a little lower.

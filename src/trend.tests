@@ -4,6 +4,8 @@ type WholePeriod = Int where 2 <= it <= 16
 type PeriodInHundredths = Int where 204 <= it <= 4000
 type Trip = Int where 0 <= it <= 700
 type Fade = Int where 1 <= it <= 20
+type Spacing = Int where 2 <= it <= 30
+type Spacings = List<Spacing> where 1 <= it.size <= 4  // These fit in a quarter of 800 trips.
 
 fn with_energy(energy_pj: fn(F64) -> F64) -> List<Reading> {
   List.filled_by(800, trip => Reading { energy_pj: energy_pj(F64(trip)), peak_w: 5.0, pulses: 1 })
@@ -87,6 +89,24 @@ test "an oscillation is breathing if it goes on, and not if it has died down" (
     })
 
     expect (breathing(history, Settling {}) is none) == does_stop
+  }
+}
+
+test "a breathing run ends within twice the longest spacing of its rises, and not a trip later" (
+  spacings: Spacings,
+) {
+  is_in_peak = each(false, true)
+  limit = 2 * (spacings.max() else panic("there are spacings"))
+
+  // `trips_left` includes the trip of the last rise.
+  for trips_left in [1, limit, limit + 1] {
+    var history = with_energy(_ => 9.0)
+    for earlier in 0..=spacings.size {
+      edit rise = history[history.size - trips_left - spacings[..earlier].sum()]
+      if is_in_peak { rise.peak_w = 14.0 } else { rise.energy_pj = 14.0 }
+    }
+
+    expect (breathing(history, Settling {}) is not none) == (trips_left <= limit)
   }
 }
 
