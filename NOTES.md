@@ -1,19 +1,5 @@
 # Notes
 
-## Open questions about the spec
-- **Noise fills a window, yet light at the edge invalidates the run.** The edge rule is kept with no
-  grace period, so a run starts from a burst of noise in the middle of both windows. A cavity that
-  lases continuously spreads to the edge, and so is invalid. Is a start from endless noise wanted?
-- **What is a "collapsing" pulse?** It's taken to be one that dies away. One that narrows without
-  end reaches the edge of the frequency window, which the spec makes invalid.
-- **What does pump strength change?** Here it multiplies each amplifier's small-signal gain in dB.
-  Some papers scale the saturation energy instead.
-- **How clean must a stable pulse be?** One hump that holds is stable, whatever its pedestal, and so
-  is one that creeps by less than the tolerances during the hold. Should a large pedestal have its
-  own verdict, and is a hold of 100 trips long enough by default?
-- **Should a run that would take days be refused?** There's no limit on steps, so a `max_length_m`
-  or `max_phase_rad` of 1e-9 is obeyed in silence. A limit could refuse a real, very long cavity.
-
 ## Rules that must always hold
 1. Each round trip visits every part exactly once, in the order that I listed them.
 2. A pulse is called stable only after both its shape and its energy have held for the required
@@ -28,6 +14,15 @@
 8. A breathing or unsettled report never hides that the light was split in that quarter.
 
 ## Other rules that a user would notice
+- A run starts from a burst of noise in the middle of both windows, with no grace at the edges. So a
+  cavity that lases continuously spreads to the edge, and is invalid.
+- Collapsing means dying away. A pulse that narrows without end reaches the edge of the frequency
+  window, and is invalid.
+- Pump multiplies each amplifier's small-signal gain in dB.
+- A pedestal gets no verdict of its own, since its share is reported. The default hold is 100 trips.
+- Light that splits and merges is judged by how many of its last quarter's trips were split, as
+  README.md says under Verdicts.
+- Steps have no limit, so a run is never refused for how long it would take.
 - After each trip the time window is centered on the light, so a pulse that only drifts is stable.
   Light that this moves to an edge invalidates the run.
 - Noise that starts at an edge makes trip 1 invalid, even if the first part would have dimmed it.
