@@ -36,6 +36,8 @@ pub fn Outcome.verdict(self) -> Str {
   claim (result == "breathing") == (self is :valid(found) and found.behavior is :breathing(_))
   claim (result == "unsettled") == (self is :valid(found) and found.behavior is :unsettled)
   claim (result == "double") == (self is :valid(found) and found.behavior is :multiple(_, 2, _))
+  claim (result == "multiple")
+    == (self is :valid(found) and found.behavior is :multiple(_, most, _) and most != 2)
   claim (result == "invalid") == (self is :invalid(_, _))
 
   :valid(finding) = self else return "invalid"
