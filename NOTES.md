@@ -12,6 +12,12 @@
 7. Light that's split on more than three quarters of its last quarter's trips is never called
    breathing.
 8. A breathing or unsettled report never hides that the light was split in that quarter.
+9. A ramp's step or try is judged by its own trips alone. No earlier trip counts toward its hold or
+   its last quarter.
+10. A ramp's row says truly how it started. `noise` gives just what `run` gives for that pump and
+    seed, and `carried` light never comes from a collapsed or invalid step.
+11. Refining never changes a ramp's steps. Each limit's final pair is one stable result and one that
+    isn't, within the pumps of its first pair.
 
 ## Other rules that a user would notice
 - A run starts from a burst of noise in the middle of both windows, with no grace at the edges. So a
@@ -43,6 +49,13 @@
 - An amplifier's band is centered on the cavity's wavelength.
 - A map uses seeds 1, 2, 3 and so on, rounds its pumps to 12 digits, prints when every run has
   ended, and exits with 0 even if some were invalid.
+- So does a ramp, with its one seed. It has a map's defaults, and the same pumps whichever end it
+  starts from. Ends that differ only after 12 digits are accepted, and give steps at equal pumps.
+- Every carried step and try is stirred with the same burst, which has the widths of the file's
+  `noise`. Stirring adds no energy, and stirred light at an edge makes trip 1 invalid.
+- A try has the way of the pair's member that isn't stable. Tries stop early once the midway pump,
+  rounded to 12 digits, is a member's own.
+- In a ramp's stable stretches, the step at `--to` counts for both ways, and tries don't count.
 - A cavity file is refused if it has an unknown field, if its frequency window reaches zero, or if
   `samples` is outside 64 to 16,777,216. The most take about 2.2 GB for each run in progress,
   and 4 GB with `run --json`.
