@@ -1,10 +1,13 @@
-// The burst of noise that a run starts from.
+// The burst of noise that a run starts from, or that stirs the light that it carries on with.
 import json { Json }
 import random
 import ./complex { Complex }
 import ./grid { Grid, nm_per_thz }
 import ./light { Field, Spectrum, is_clear_of_edges }
 import ./numbers { Positive }
+
+// Light is stirred with noise that has this share of its energy.
+const stirring_share = 1e-4
 
 // The widths are at half of the average power. One that's left out is an eighth of its window.
 pub data Noise {
@@ -36,6 +39,23 @@ pub fn Noise.burst(self, grid: Grid, seed: Int) -> Field {
   burst = field.scaled(@energy_pj / field.energy_pj(grid))
   burst.check_both_windows(grid)
   burst
+}
+
+// Adds a little of the seed's burst, since a perfectly clean pulse can hide an instability. The
+// light keeps its energy.
+pub fn Noise.stir(self, field: Field, grid: Grid, seed: Int) -> Field {
+  // Stirred light gets no grace at the edges either.
+  claim if succeeds {
+    is_clear_of_edges(result.samples) and is_clear_of_edges(result.into_spectrum(grid).samples)
+  }
+
+  energy_pj = field.energy_pj(grid)
+  burst = @burst(grid, seed)
+  var sum = burst.scaled(stirring_share * energy_pj / burst.energy_pj(grid))
+  for at, edit sample in sum.samples { sample = sample + field.samples[at] }
+  stirred = sum.scaled(energy_pj / sum.energy_pj(grid))
+  stirred.check_both_windows(grid)
+  stirred
 }
 
 fn envelope(position: F64, width: F64) -> F64 { (-2.0 * (position / width).powi(2)).exp2() }

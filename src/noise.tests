@@ -1,5 +1,7 @@
 import ./profile { count_pulses }
-import ./shapes { mismatch, test_grid }
+import ./shapes { added, detuned, gaussian, mismatch, test_grid }
+
+type Decades = Int where -100 <= it <= 100
 
 test "a burst has its energy, and starts clear of the edges" (seed: Int) {
   grid = Grid.new(each(64, 256), 32.0, 1550.0)
@@ -19,4 +21,25 @@ test "twice the samples show the same burst in more detail" {
   fine = noise.burst(Grid.new(1024, 32.0, 1550.0), 1)
   thinned = Field { samples: List.filled_by(512, at => fine.samples[2 * at]) }
   expect mismatch(thinned, noise.burst(test_grid(), 1)) < 1e-12
+}
+
+test "stirring keeps the energy, and adds a ten-thousandth of it as the seed's burst" (
+  seed: Int,
+  brightness: Decades,
+  noisiness: Decades,
+) {
+  grid = test_grid()
+  pulse = gaussian(grid, F64(10).powi(brightness), 1.0)
+  energy_pj = pulse.energy_pj(grid)
+  stirred = Noise { energy_pj: F64(10).powi(noisiness) }.stir(pulse, grid, seed)
+  expect stirred.energy_pj(grid).is_near(energy_pj, 1e-12 * energy_pj)
+
+  sum = added(pulse, Noise { energy_pj: energy_pj / 10_000.0 }.burst(grid, seed))
+  expect mismatch(stirred, sum.scaled(energy_pj / sum.energy_pj(grid))) < 1e-12
+}
+
+test "stirred light at an edge is refused" {
+  grid = test_grid()
+  expect Noise {}.stir(gaussian(grid, 1.0, 1.0, at_ps: 14.0), grid, 1) fails :time_edge
+  expect Noise {}.stir(detuned(gaussian(grid, 1.0, 1.0), grid, 7.0), grid, 1) fails :frequency_edge
 }
