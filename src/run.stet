@@ -1,4 +1,4 @@
-// Sends noise around a cavity until it settles, dies away, reaches an edge or runs out of trips.
+// Sends light around a cavity until it settles, dies away, reaches an edge or runs out of trips.
 import ./cavity { Cavity }
 import ./design { Design }
 import ./grid { Grid, frequency_thz }
@@ -38,6 +38,7 @@ pub fn Outcome.verdict(self) -> Str {
   claim (result == "double") == (self is :valid(found) and found.behavior is :multiple(_, 2, _))
   claim (result == "multiple")
     == (self is :valid(found) and found.behavior is :multiple(_, most, _) and most != 2)
+  claim (result == "collapsed") == (self is :valid(found) and found.behavior is :collapsed)
   claim (result == "invalid") == (self is :invalid(_, _))
 
   :valid(finding) = self else return "invalid"
@@ -92,10 +93,22 @@ spec fn is_under_one_photon(field: Field, grid: Grid) -> Bool {
   field.energy_pj(grid) < photon_pj(grid.center_nm)
 }
 
-// It uses no clock and no outside randomness, so the same arguments always give the same outcome.
+// A run from the seed's noise.
 pub fn simulate(design: Design, pump: F64, seed: Int) -> Outcome uses nothing {
+  claim identical(result, simulate_from(design, pump, seed, none).outcome)
+
+  simulate_from(design, pump, seed, none).outcome
+}
+
+// `next` is the light that the run would have sent on its next trip, if it has any to carry on
+// with.
+pub data Ending { outcome: Outcome, next: Field? }
+
+// A run from the carried light, stirred, or from the seed's noise if there's none. It uses no clock
+// and no outside randomness, so the same arguments always give the same ending.
+pub fn simulate_from(design: Design, pump: F64, seed: Int, carried: Field?) -> Ending uses nothing {
   // A stable pulse is alone, is the last trip's output, and has held for the required trips.
-  claim if result is :valid(finding) and finding.behavior is :stable {
+  claim if result.outcome is :valid(finding) and finding.behavior is :stable {
     finding.output.pulses == 1
       and any Hold.observe(judge, output) returned true {
         identical(output, finding.output)
@@ -110,44 +123,46 @@ pub fn simulate(design: Design, pump: F64, seed: Int) -> Outcome uses nothing {
     not (Hold.observe returned true) and advance.calls.size < design.settling.max_trips
   }
 
-  claim if result is :valid(finding) and Hold.observe returned true and finding.output.pulses == 1 {
+  claim if result.outcome is :valid(finding)
+      and Hold.observe returned true
+      and finding.output.pulses == 1 {
     finding.behavior is :stable | :collapsed
   }
 
-  claim if result is :valid(finding) { finding.history.size == advance.calls.size }
+  claim if result.outcome is :valid(finding) { finding.history.size == advance.calls.size }
 
   // Light is only said to have died away if less than a photon of it is left.
-  claim if result is :valid(finding) and finding.behavior is :collapsed {
+  claim if result.outcome is :valid(finding) and finding.behavior is :collapsed {
     last advance returned trip and is_under_one_photon(trip.next, design.grid())
   }
 
   // Light that has neither held nor died gets every trip that it's allowed.
-  claim if result is :valid(finding) and finding.behavior is not :collapsed {
+  claim if result.outcome is :valid(finding) and finding.behavior is not :collapsed {
     Hold.observe returned true or advance.calls.size == design.settling.max_trips
   }
 
   // Several pulses are only called steady if they've held.
-  claim if result is :valid(finding) and finding.behavior is :multiple(_, _, true) {
+  claim if result.outcome is :valid(finding) and finding.behavior is :multiple(_, _, true) {
     Hold.observe returned true
   }
 
   // Two pulses are never passed off as one.
-  claim if result is :valid(finding) and finding.behavior is :stable {
+  claim if result.outcome is :valid(finding) and finding.behavior is :stable {
     not profile.has_two_pulses(finding.output.powers_w, design.settling.faintest_pulse)
   }
 
   // Light that has broken up is never called breathing.
-  claim if result is :valid(finding) and finding.behavior is :breathing(_) {
+  claim if result.outcome is :valid(finding) and finding.behavior is :breathing(_) {
     not is_mostly_split(finding.history)
   }
 
   // Light that neither holds nor dies is judged by its history, which has each trip's own count.
-  claim if result is :valid(finding) and finding.behavior is not :collapsed {
+  claim if result.outcome is :valid(finding) and finding.behavior is not :collapsed {
     Hold.observe returned true
       or identical(finding.behavior, judge_trend(finding.history, design.settling))
   }
 
-  claim if result is :valid(finding) {
+  claim if result.outcome is :valid(finding) {
     last Hold.observe(judge, _) returned _
       and judge.seen.size == finding.history.size
       and every at, reading in finding.history { reading.pulses == judge.seen[at].pulses }
@@ -158,11 +173,18 @@ pub fn simulate(design: Design, pump: F64, seed: Int) -> Outcome uses nothing {
     identical(used, design.cavity(pump)) and identical(settling, design.settling)
   }
 
-  // The first trip starts from this seed's noise, and each other from where the last one ended.
+  // The first trip starts from this seed's noise or the stirred light, and each other from where
+  // the last one ended.
   claim before advance(_, start) {
-    (advance never called and identical(start, design.noise.burst(design.grid(), seed)))
-      or (last advance returned trip and identical(trip.next, start))
+    (advance never called and identical(start, match carried {
+      some(field) => design.noise.stir(field, design.grid(), seed)
+      none => design.noise.burst(design.grid(), seed)
+    })) or (last advance returned trip and identical(trip.next, start))
   }
+
+  // Every run but a collapsed or invalid one leaves light, which is where its last trip ended.
+  claim (result.next is none) == (result.outcome.verdict() is "collapsed" | "invalid")
+  claim if result.next is some(field) { last advance returned trip and identical(trip.next, field) }
 
   // Each trip's output is judged exactly once, so no trip is skipped or counted twice.
   claim before Hold.observe(_, output) {
@@ -171,16 +193,20 @@ pub fn simulate(design: Design, pump: F64, seed: Int) -> Outcome uses nothing {
       and identical(trip.output, output)
   }
 
-  // A run is invalid exactly when its noise or a trip was, and no failed edge check is ignored.
-  claim (result is :invalid(_, _)) == (Noise.burst failed _ or advance failed _)
-  claim if light.check_edges failed _ { result is :invalid(_, _) }
+  // A run is invalid exactly when its start or a trip was, and no failed edge check is ignored.
+  claim (result.outcome is :invalid(_, _))
+    == (Noise.burst failed _ or Noise.stir failed _ or advance failed _)
+  claim if light.check_edges failed _ { result.outcome is :invalid(_, _) }
   claim never uses light.Spectrum.into_field_unchecked except [
     light.Spectrum.into_field,
     Noise.burst,
   ]
 
   cavity = design.cavity(pump)
-  var field = design.noise.burst(cavity.grid, seed) catch reason { return :invalid(reason, 1) }
+  var field = starting_light(design.noise, cavity.grid, seed, carried) catch reason {
+    return Ending { outcome: :invalid(reason, 1), next: none }
+  }
+
   var hold = Hold.new(design.settling), history = List<Reading>()
   loop {
     invariant hold.seen.size == advance.calls.size and identical(hold.settling, design.settling)
@@ -190,7 +216,7 @@ pub fn simulate(design: Design, pump: F64, seed: Int) -> Outcome uses nothing {
     invariant every at, reading in history { reading.pulses == hold.seen[at].pulses }
 
     progress = advance(cavity, field, design.settling) catch reason {
-      return :invalid(reason, history.size + 1)
+      return Ending { outcome: :invalid(reason, history.size + 1), next: none }
     }
 
     Progress { next, output, has_died } = take progress
@@ -216,8 +242,15 @@ pub fn simulate(design: Design, pump: F64, seed: Int) -> Outcome uses nothing {
       continue
     }
 
-    return :valid(Finding { behavior, output, history })
+    return Ending {
+      outcome: :valid(Finding { behavior, output, history }),
+      next: if has_died { none } else { field },
+    }
   }
+}
+
+fn starting_light(noise: Noise, grid: Grid, seed: Int, carried: Field?) -> Field {
+  if carried is some(field) { noise.stir(field, grid, seed) } else { noise.burst(grid, seed) }
 }
 
 // The light that starts the next trip, and what this one showed.

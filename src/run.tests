@@ -69,6 +69,34 @@ test "nor does it if the first part would dim the edges" {
   expect simulate(laser, 1.0, 4) is :invalid(:time_edge, 1)
 }
 
+test "carried light at an edge gets none either" {
+  laser = design.parse(quick_laser)
+  late = gaussian(laser.grid(), 1.0, 1.0, at_ps: 9.0)
+  expect simulate_from(laser, 1.0, 1, late)
+    == Ending { outcome: :invalid(:time_edge, 1), next: none }
+}
+
+test "a run leaves light to carry on with, unless it collapsed or was invalid" {
+  (pump, verdict, leaves_light) = each(
+    (0.5, "collapsed", false),
+    (0.75, "invalid", false),
+    (1.0, "stable", true),
+    (1.25, "breathing", true),
+    (1.625, "multiple", true),
+  )
+
+  ending = simulate_from(design.parse(quick_laser), pump, 1, none)
+  expect ending.outcome.verdict() == verdict and (ending.next is not none) == leaves_light
+}
+
+test "a carried pulse goes on from where it was, and has to hold all over again" {
+  laser = design.parse(quick_laser)
+  settled = simulate_from(laser, 1.0, 1, none)
+  :valid(finding) = simulate_from(laser, 1.0, 1, settled.next).outcome else panic("it's valid")
+  expect finding.behavior == :stable and finding.history.size > laser.settling.hold_trips
+  expect finding.history[0].pulses == 1 and finding.history[0].energy_pj.is_near(74.4, 0.5)
+}
+
 test "a spectrum that overflows invalidates the run" {
   var laser = design.parse(quick_laser)
   laser.window_ps = each(1e200, 1.7e308)
