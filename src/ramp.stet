@@ -1,0 +1,59 @@
+// Follows the light as the pump is turned from one strength to another and back.
+import ./design { Design }
+import ./light { Field }
+import ./run
+import ./summary { Summary }
+import ./sweep
+
+pub type Way = up | down
+pub type Start = noise | carried
+
+pub data Step { way: Way, start: Start, summary: Summary }
+
+// The middle step is the turn, and has the way of those before it.
+pub data Ramp { steps: List<Step> }
+
+// Where the pump is set for a step, and which way it was turned to get there.
+pub data Setting { pump: F64, way: Way }
+
+// A map's pumps between the two ends, there and back, with `to` just once.
+pub fn route(from: F64, to: F64, points: Size) -> List<Setting> {
+  require points >= 2
+
+  // They're worked out from the lower end, as a map's are, or they might round differently.
+  rising = sweep.pumps_between(min(from, to), max(from, to), points)
+  pumps = if from < to { rising } else { rising.reversed() }
+  (outward, back) = if from < to { (Way.up, Way.down) } else { (Way.down, Way.up) }
+  List.filled_by(2 * points - 1, at => {
+    if at < points {
+      Setting { pump: pumps[at], way: outward }
+    } else {
+      Setting { pump: pumps[2 * points - 2 - at], way: back }
+    }
+  })
+}
+
+pub fn follow(design: Design, settings: [Setting], seed: Int) -> Ramp {
+  var steps = List<Step>(), carried: Field? = none
+  for setting in settings {
+    Visit { step, light } = visit(design, setting, seed, carried)
+    steps.push(step)
+    carried = light
+  }
+
+  Ramp { steps }
+}
+
+// A step, and the light that it leaves for another to carry on with.
+data Visit { step: Step, light: Field? }
+
+fn visit(design: Design, setting: Setting, seed: Int, carried: Field?) -> Visit {
+  run.Ending { outcome, next } = run.simulate_from(design, setting.pump, seed, carried)
+  step = Step {
+    way: setting.way,
+    start: if carried is none { :noise } else { :carried },
+    summary: Summary.of(outcome, design.grid(), setting.pump, seed),
+  }
+
+  Visit { step, light: next }
+}
