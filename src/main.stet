@@ -6,14 +6,16 @@ import system
 import ./design { Design }
 import ./export
 import ./numbers { NonNegative }
+import ./ramp
 import ./report
 import ./run
 import ./sweep
 
 // Finds out whether a laser cavity forms a single pulse from noise.
 type Command =
-  | run(cavity: cli.File, RunOptions)  // circulate noise, and report what it settles into
-  | map(cavity: cli.File, MapOptions)  // map the behavior against pump strength
+  | run(cavity: cli.File, RunOptions)    // circulate noise, and report what it settles into
+  | map(cavity: cli.File, MapOptions)    // map the behavior against pump strength
+  | ramp(cavity: cli.File, RampOptions)  // follow a pulse as the pump is turned up and down
 
 data RunOptions {
   pump: NonNegative = 1.0,  // multiplies each amplifier's gain_db
@@ -29,6 +31,13 @@ data MapOptions {
   json: Bool,               // print JSON
 } where from < to, "--from must be below --to"
 
+data RampOptions {
+  from: NonNegative = 0.0,  // the pump to start and end at
+  to: NonNegative = 2.0,    // the pump to turn back at
+  points: Points = 9,       // how many pump strengths to visit
+  seed: Int = 1,            // chooses the noise that starts and stirs the light
+} where from != to, "--from must differ from --to"
+
 // Memory for a map's rows is set aside at the start, so a mistyped count is refused.
 type Points = Int where 2 <= it <= 1_000_000
 type Seeds = Int where 1 <= it <= 1_000_000
@@ -36,6 +45,7 @@ type Seeds = Int where 1 <= it <= 1_000_000
 Command is cli.Cli
 RunOptions is cli.Cli
 MapOptions is cli.Cli
+RampOptions is cli.Cli
 
 const invalid_run_code: u8 = 1
 const bad_input_code: u8 = 2
@@ -60,6 +70,7 @@ fn perform_command_line() -> u8 {
   match command {
     :run(file, options) => run_once(load(file), options)
     :map(file, options) => map_pumps(load(file), options)
+    :ramp(file, options) => ramp_pump(load(file), options)
   }
 }
 
@@ -89,6 +100,12 @@ fn map_pumps(laser: Design, options: MapOptions) -> u8 {
   pumps = sweep.pumps_between(options.from, options.to, options.points)
   levels = sweep.map(laser, pumps, options.seeds)
   print(if options.json { export.of_map(levels) } else { report.of_map(levels) })
+  0
+}
+
+fn ramp_pump(laser: Design, options: RampOptions) -> u8 {
+  settings = ramp.route(options.from, options.to, options.points)
+  print(report.of_ramp(ramp.follow(laser, settings, options.seed)))
   0
 }
 

@@ -65,8 +65,9 @@ test "help is printed for the command that was named" with scenarios {
       stdout: """
         usage: roundtrip COMMAND
         Finds out whether a laser cavity forms a single pulse from noise.
-          run CAVITY  circulate noise, and report what it settles into
-          map CAVITY  map the behavior against pump strength
+          run CAVITY   circulate noise, and report what it settles into
+          map CAVITY   map the behavior against pump strength
+          ramp CAVITY  follow a pulse as the pump is turned up and down
           -h, --help
 
         """,
@@ -84,11 +85,13 @@ test "whatever is being printed, losing it exits with 3" with scenarios {
     "help map",
     "run --help",
     "map --help",
+    "ramp --help",
     "run laser.json --pump 0",
     "run laser.json --pump 0 --json",
     "run laser.json --pump 10",
     "map laser.json --to 0.1 --points 2 --seeds 1",
     "map laser.json --to 0.1 --points 2 --seeds 1 --json",
+    "ramp laser.json --to 0.1 --points 2",
   )
 
   with_tool(() => {
@@ -173,5 +176,38 @@ test "JSON has no light for an invalid run" with scenarios {
       == CommandResult { exit_code: 1, stdout: "{invalid}\n" }
     expect run_command("map laser.json --from 0.5 --to 10 --points 2 --seeds 1 --json")
       == CommandResult { stdout: "[{collapsed},{invalid}]\n" }
+  })
+}
+
+test "a ramp exits with 0, even if a step is invalid" with scenarios {
+  with_tool(() => {
+    expect run_command("ramp laser.json --from 10 --to 0.5 --points 2") == CommandResult {
+      stdout: """
+        pump           way   start    verdict    trips  details
+        10             down  noise    invalid        2  frequency edge
+        0.5            down  noise    collapsed     15
+        10             up    noise    invalid        2  frequency edge
+
+        Stable on the way up: none
+        Stable on the way down: none
+
+        """,
+    }
+  })
+}
+
+test "a ramp's bad input exits with 2, and names what's wrong" with scenarios {
+  (arguments, culprit) = each(
+    ("laser.json --from 1 --to 1", "--from"),
+    ("laser.json --from -0 --to 0", "--from"),
+    ("laser.json --from -1", "--from"),
+    ("laser.json --points 1", "--points"),
+    ("laser.json --seeds 2", "--seeds"),
+    ("broken.json", "fraction"),
+  )
+
+  with_tool(() => {
+    result = run_command("ramp {arguments}")
+    expect result.exit_code == 2 and result.stdout == "" and result.stderr.contains(culprit)
   })
 }

@@ -3,7 +3,7 @@ import ./design { Design }
 import ./light { Field }
 import ./run
 import ./summary { Summary }
-import ./sweep
+import ./sweep { Level }
 
 pub type Way = up | down
 pub type Start = noise | carried
@@ -56,4 +56,13 @@ fn visit(design: Design, setting: Setting, seed: Int, carried: Field?) -> Visit 
   }
 
   Visit { step, light: next }
+}
+
+// Each unbroken stretch of stable steps on one way, lowest first. The turn counts for both ways.
+pub fn Ramp.stable_ranges(self, way: Way) -> List<(F64, F64)> {
+  turn = @steps.size / 2
+  leg = if @steps[turn].way == way { @steps[..turn + 1] } else { @steps[turn..] }
+  var levels = leg.map(step => Level { pump: step.summary.pump, runs: [step.summary] })
+  if way == :down { levels.reverse() }
+  sweep.stable_ranges(levels)
 }

@@ -55,3 +55,30 @@ test "each step has its own trips, even if the pump hardly moves" {
     expect step.summary.trips == 100 and step.summary.split?.of == 25
   }
 }
+
+// A ramp between pumps of 1 and 5, whose steps are stable where the pattern has an "s".
+fn ramp_like(pattern: Str, from: F64, to: F64) -> Ramp {
+  laser = design.parse(quick_laser)
+  [bad, good] = sweep.map(laser, [0.0, 1.0], 1).map(level => level.runs[0]) else panic("two pumps")
+  settings = route(from, to, 5)
+  Ramp {
+    steps: List.filled_by(9, at => {
+      summary = if pattern[at] == 's' { good } else { bad }
+      Step {
+        way: settings[at].way,
+        start: :noise,
+        summary: Summary { ..summary, pump: settings[at].pump },
+      }
+    }),
+  }
+}
+
+test "stable stretches are listed lowest first, and the turn counts for both ways" {
+  rising = ramp_like("ss.ss.ss.", from: 1.0, to: 5.0)
+  expect rising.stable_ranges(:up) == [(1.0, 2.0), (4.0, 5.0)]
+  expect rising.stable_ranges(:down) == [(2.0, 3.0), (5.0, 5.0)]
+
+  falling = ramp_like("ss.ss.ss.", from: 5.0, to: 1.0)
+  expect falling.stable_ranges(:up) == [(1.0, 1.0), (3.0, 4.0)]
+  expect falling.stable_ranges(:down) == [(1.0, 2.0), (4.0, 5.0)]
+}

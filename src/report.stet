@@ -5,6 +5,7 @@ import ./grid { Grid }
 import ./light { Invalid }
 import ./plot
 import ./profile
+import ./ramp { Ramp, Step }
 import ./run { Behavior, Outcome }
 import ./snapshot { Figures, Snapshot }
 import ./summary { Summary }
@@ -100,29 +101,37 @@ fn data_sheet(figures: Figures) -> Text {
 }
 
 pub fn of_map(levels: [Level]) -> Text {
-  var lines: List<Text> = [map_row("pump", "seed", "verdict", "trips", "details")]
+  var lines: List<Text> = [table_row("pump", "seed", "verdict", "trips", "details")]
   for level in levels {
     for summary in level.runs {
-      lines.push(
-        map_row(
-          "{summary.pump}",
-          "{summary.seed}",
-          summary.verdict,
-          "{summary.trips}",
-          details(summary),
-        )
-      )
+      lines.push(summary_row(summary, "{summary.seed}".pad_start(4)))
     }
   }
 
-  ranges = sweep.stable_ranges(levels).map(((low, high)) => range(low, high))
-  conclusion: Text = if ranges.is_empty() { "none" } else { ranges.join(", ") }
+  conclusion = list_ranges(sweep.stable_ranges(levels))
   "{lines.join("\n")}\n\nPumps that were stable from every seed: {conclusion}\n"
 }
 
-fn map_row(pump: Str, seed: Str, verdict: Str, trips: Str, remark: Str) -> Text {
-  start = "{pump.pad_end(14)} {seed.pad_start(4)}"
-  "{start}  {verdict.pad_end(9)} {trips.pad_start(6)}  {remark}".trim_end()
+pub fn of_ramp(found: Ramp) -> Text {
+  var lines: List<Text> = [table_row("pump", "way   start  ", "verdict", "trips", "details")]
+  for step in found.steps { lines.push(step_row(step)) }
+
+  lines.push("\nStable on the way up: {list_ranges(found.stable_ranges(:up))}")
+  lines.push("Stable on the way down: {list_ranges(found.stable_ranges(:down))}")
+  lines.join("\n") + "\n"
+}
+
+fn step_row(step: Step) -> Text {
+  summary_row(step.summary, "{step.way.name.pad_end(4)}  {step.start.name.pad_end(7)}")
+}
+
+// `origin` is the columns that say where the run's light came from, already padded.
+fn summary_row(summary: Summary, origin: Str) -> Text {
+  table_row("{summary.pump}", origin, summary.verdict, "{summary.trips}", details(summary))
+}
+
+fn table_row(pump: Str, origin: Str, verdict: Str, trips: Str, remark: Str) -> Text {
+  "{pump.pad_end(14)} {origin}  {verdict.pad_end(9)} {trips.pad_start(6)}  {remark}".trim_end()
 }
 
 fn details(summary: Summary) -> Text {
@@ -144,6 +153,10 @@ fn verdict_details(summary: Summary) -> Text {
   } else {
     ""
   }
+}
+
+fn list_ranges(ranges: [(F64, F64)]) -> Text {
+  if ranges.is_empty() { "none" } else { ranges.map(((low, high)) => range(low, high)).join(", ") }
 }
 
 fn range<T: Equal + Shown>(low: T, high: T) -> Text {
