@@ -36,11 +36,14 @@ data RampOptions {
   to: NonNegative = 2.0,    // the pump to turn back at
   points: Points = 9,       // how many pump strengths to visit
   seed: Int = 1,            // chooses the noise that starts and stirs the light
+  refine: Tries = 0,        // how many tries to narrow each limit by
 } where from != to, "--from must differ from --to"
 
 // Memory for a map's rows is set aside at the start, so a mistyped count is refused.
 type Points = Int where 2 <= it <= 1_000_000
 type Seeds = Int where 1 <= it <= 1_000_000
+
+type Tries = Int where 0 <= it <= 40
 
 Command is cli.Cli
 RunOptions is cli.Cli
@@ -105,7 +108,7 @@ fn map_pumps(laser: Design, options: MapOptions) -> u8 {
 
 fn ramp_pump(laser: Design, options: RampOptions) -> u8 {
   settings = ramp.route(options.from, options.to, options.points)
-  print(report.of_ramp(ramp.follow(laser, settings, options.seed)))
+  print(report.of_ramp(ramp.follow(laser, settings, options.seed, options.refine)))
   0
 }
 

@@ -181,18 +181,19 @@ test "JSON has no light for an invalid run" with scenarios {
 
 test "a ramp exits with 0, even if a step is invalid" with scenarios {
   with_tool(() => {
-    expect run_command("ramp laser.json --from 10 --to 0.5 --points 2") == CommandResult {
-      stdout: """
-        pump           way   start    verdict    trips  details
-        10             down  noise    invalid        2  frequency edge
-        0.5            down  noise    collapsed     15
-        10             up    noise    invalid        2  frequency edge
+    expect run_command("ramp laser.json --from 10 --to 0.5 --points 2 --refine 40")
+      == CommandResult {
+        stdout: """
+          pump           way   start    verdict    trips  details
+          10             down  noise    invalid        2  frequency edge
+          0.5            down  noise    collapsed     15
+          10             up    noise    invalid        2  frequency edge
 
-        Stable on the way up: none
-        Stable on the way down: none
+          Stable on the way up: none
+          Stable on the way down: none
 
-        """,
-    }
+          """,
+      }
   })
 }
 
@@ -203,6 +204,8 @@ test "a ramp's bad input exits with 2, and names what's wrong" with scenarios {
     ("laser.json --from -1", "--from"),
     ("laser.json --points 1", "--points"),
     ("laser.json --seeds 2", "--seeds"),
+    ("laser.json --refine -1", "--refine"),
+    ("laser.json --refine 41", "--refine"),
     ("broken.json", "fraction"),
   )
 

@@ -10,8 +10,13 @@ pub type Start = noise | carried
 
 pub data Step { way: Way, start: Start, summary: Summary }
 
+fn Step.is_stable(self) -> Bool { @summary.figures is not none }
+
+// The pulse was lost somewhere between these two pumps.
+pub data Limit { stable: Step, next: Step }
+
 // The middle step is the turn, and has the way of those before it.
-pub data Ramp { steps: List<Step> }
+pub data Ramp { steps: List<Step>, limits: List<Limit> }
 
 // Where the pump is set for a step, and which way it was turned to get there.
 pub data Setting { pump: F64, way: Way }
@@ -33,15 +38,20 @@ pub fn route(from: F64, to: F64, points: Size) -> List<Setting> {
   })
 }
 
-pub fn follow(design: Design, settings: [Setting], seed: Int) -> Ramp {
-  var steps = List<Step>(), carried: Field? = none
+// Each limit is narrowed as soon as it's met, so that only the latest step's light has to be kept.
+pub fn follow(design: Design, settings: [Setting], seed: Int, tries: Size) -> Ramp {
+  var steps = List<Step>(), limits = List<Limit>(), carried: Field? = none
   for setting in settings {
     Visit { step, light } = visit(design, setting, seed, carried)
+    if steps.last() is some(previous) and previous.is_stable() and not step.is_stable() {
+      limits.push(narrow(design, Visit { step: previous, light: carried }, step, seed, tries))
+    }
+
     steps.push(step)
     carried = light
   }
 
-  Ramp { steps }
+  Ramp { steps, limits }
 }
 
 // A step, and the light that it leaves for another to carry on with.
@@ -56,6 +66,23 @@ fn visit(design: Design, setting: Setting, seed: Int, carried: Field?) -> Visit 
   }
 
   Visit { step, light: next }
+}
+
+fn narrow(design: Design, take stable: Visit, take next: Step, seed: Int, tries: Size) -> Limit {
+  for _ in 0..tries {
+    pump = midway(stable.step.summary.pump, next.summary.pump) else break
+    tried = visit(design, Setting { pump, way: next.way }, seed, stable.light)
+    if tried.step.is_stable() { stable = tried } else { next = tried.step }
+  }
+
+  Limit { stable: stable.step, next }
+}
+
+// The middle pump of a map between these two, unless it rounds to one of them.
+fn midway(one: F64, other: F64) -> F64? {
+  (low, high) = (min(one, other), max(one, other))
+  pump = sweep.pumps_between(low, high, 3)[1]
+  if low < pump < high { pump } else { none }
 }
 
 // Each unbroken stretch of stable steps on one way, lowest first. The turn counts for both ways.

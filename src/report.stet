@@ -118,6 +118,10 @@ pub fn of_ramp(found: Ramp) -> Text {
 
   lines.push("\nStable on the way up: {list_ranges(found.stable_ranges(:up))}")
   lines.push("Stable on the way down: {list_ranges(found.stable_ranges(:down))}")
+  for limit in found.limits {
+    lines.push("\nLimit between:\n{step_row(limit.stable)}\n{step_row(limit.next)}")
+  }
+
   lines.join("\n") + "\n"
 }
 
