@@ -2,6 +2,7 @@
 import format { Flat }
 import json { Json }
 import ./grid { Grid }
+import ./ramp { Ramp, Start, Step, Way }
 import ./run { Finding, Outcome }
 import ./summary { Summary }
 import ./sweep { Level }
@@ -19,6 +20,10 @@ data Traces is Json {
 
 data RunRecord is Json { summary: Flat<Summary>, traces: Traces? }
 
+data StepRecord is Json { way: Way, start: Start, summary: Flat<Summary> }
+data LimitRecord is Json { stable: StepRecord, next: StepRecord }
+data RampRecord is Json { steps: List<StepRecord>, limits: List<LimitRecord> }
+
 pub fn of_run(outcome: Outcome, grid: Grid, pump: F64, seed: Int) -> Text {
   record = RunRecord {
     summary: Flat(Summary.of(outcome, grid, pump, seed)),
@@ -29,6 +34,22 @@ pub fn of_run(outcome: Outcome, grid: Grid, pump: F64, seed: Int) -> Text {
 }
 
 pub fn of_map(levels: [Level]) -> Text { json.encode(levels.flat_map(level => level.runs)) + "\n" }
+
+pub fn of_ramp(found: Ramp) -> Text {
+  record = RampRecord {
+    steps: found.steps.map(step => record_of(step)),
+    limits: found.limits.map(limit => LimitRecord {
+      stable: record_of(limit.stable),
+      next: record_of(limit.next),
+    }),
+  }
+
+  json.encode(record) + "\n"
+}
+
+fn record_of(step: Step) -> StepRecord {
+  StepRecord { way: step.way, start: step.start, summary: Flat(step.summary) }
+}
 
 fn traces_of(finding: Finding, grid: Grid) -> Traces {
   // The samples are the judged ones, and each is labeled with its own time and color.

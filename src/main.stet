@@ -37,6 +37,7 @@ data RampOptions {
   points: Points = 9,       // how many pump strengths to visit
   seed: Int = 1,            // chooses the noise that starts and stirs the light
   refine: Tries = 0,        // how many tries to narrow each limit by
+  json: Bool,               // print JSON
 } where from != to, "--from must differ from --to"
 
 // Memory for a map's rows is set aside at the start, so a mistyped count is refused.
@@ -108,7 +109,8 @@ fn map_pumps(laser: Design, options: MapOptions) -> u8 {
 
 fn ramp_pump(laser: Design, options: RampOptions) -> u8 {
   settings = ramp.route(options.from, options.to, options.points)
-  print(report.of_ramp(ramp.follow(laser, settings, options.seed, options.refine)))
+  found = ramp.follow(laser, settings, options.seed, options.refine)
+  print(if options.json { export.of_ramp(found) } else { report.of_ramp(found) })
   0
 }
 

@@ -92,6 +92,7 @@ test "whatever is being printed, losing it exits with 3" with scenarios {
     "map laser.json --to 0.1 --points 2 --seeds 1",
     "map laser.json --to 0.1 --points 2 --seeds 1 --json",
     "ramp laser.json --to 0.1 --points 2",
+    "ramp laser.json --to 0.1 --points 2 --json",
   )
 
   with_tool(() => {
@@ -212,5 +213,27 @@ test "a ramp's bad input exits with 2, and names what's wrong" with scenarios {
   with_tool(() => {
     result = run_command("ramp {arguments}")
     expect result.exit_code == 2 and result.stdout == "" and result.stderr.contains(culprit)
+  })
+}
+
+test "a ramp's JSON has a map's records, and both lists even if there's no limit" with scenarios {
+  with_tool(() => {
+    invalid =
+      `"start":"noise","pump":10,"seed":1,"verdict":"invalid","trips":2,"reason":"frequency_edge"}`
+    collapsed = `"start":"noise","pump":0.5,"seed":1,"verdict":"collapsed","trips":15}`
+    steps = [`{"way":"up",` + collapsed, `{"way":"up",` + invalid, `{"way":"down",` + collapsed]
+    expect run_command("ramp laser.json --from 0.5 --to 10 --points 2 --json")
+      == CommandResult { stdout: `{"steps":[` + steps.join(",") + `],"limits":[]}` + "\n" }
+  })
+}
+
+test "a ramp goes to 2 and back by nine pumps with seed 1, unless it's told otherwise"
+    with scenarios {
+  brief =
+    quick_laser.replace(`"hold_trips": 20, "max_trips": 100`, `"hold_trips": 1, "max_trips": 2`)
+  with_tool(() => {
+    scenarios.write_file("brief.json", brief)
+    rows = json.parse(run_command("ramp brief.json --json").stdout).at("steps").decode<List<Row>>()
+    expect rows == List.filled_by(17, at => Row { pump: 0.25 * F64(min(at, 16 - at)), seed: 1 })
   })
 }

@@ -1,4 +1,5 @@
 // Follows the light as the pump is turned from one strength to another and back.
+import json { Json }
 import ./design { Design }
 import ./light { Field }
 import ./run
@@ -7,6 +8,9 @@ import ./sweep { Level }
 
 pub type Way = up | down
 pub type Start = noise | carried
+
+pub Way is Json
+pub Start is Json
 
 pub data Step { way: Way, start: Start, summary: Summary }
 
