@@ -1,5 +1,5 @@
 #!/bin/sh
-# Sends the largest grid around a short cavity twice.
+# Sends the largest grid around a short cavity twice, in a run and in each step of a ramp.
 set -eu
 
 cat > largest.json <<'END'
@@ -18,3 +18,6 @@ grep -qx 'unsettled on round trip 2' out
 
 # The noise has some hundred thousand peaks, and the report still fits on a screen.
 test "$(wc -c < out)" -lt 5000
+
+"$PROGRAM" ramp largest.json --points 2 > out
+test "$(grep -c ' carried  unsettled      2$' out)" -eq 2
