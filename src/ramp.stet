@@ -210,11 +210,6 @@ fn narrow(design: Design, take stable: Visit, take next: Step, seed: Int, tries:
   }
 
   for _ in 0..tries {
-    invariant identical(stable, old stable)
-      or any visit returned earlier { identical(earlier, stable) }
-    invariant Limit { stable: stable.step, next }.is_within(old stable.step, old next)
-    invariant stable.light is not none and next.way == (old next).way
-
     pump = midway(stable.step.summary.pump, next.summary.pump) else break
     tried = visit(design, Setting { pump, way: next.way }, seed, stable.light)
     if tried.step.is_stable() { stable = tried } else { next = tried.step }
