@@ -49,8 +49,8 @@
 - An amplifier's band is centered on the cavity's wavelength.
 - A map uses seeds 1, 2, 3 and so on, rounds its pumps to 12 digits, prints when every run has
   ended, and exits with 0 even if some were invalid.
-- So does a ramp, with its one seed. It has a map's defaults, and the same pumps whichever end it
-  starts from. Ends that differ only after 12 digits are accepted, and give steps at equal pumps.
+- A ramp rounds its pumps, prints and exits as a map does, and has a map's defaults. Its pumps are
+  the same from either end. Ends that differ only after 12 digits give steps at equal pumps.
 - Every carried step and try is stirred with the same burst, which has the widths of the file's
   `noise`. Stirring adds no energy, and stirred light at an edge makes trip 1 invalid.
 - A try has the way of the pair's member that isn't stable. Tries stop early once the midway pump,
@@ -58,4 +58,4 @@
 - In a ramp's stable stretches, the step at `--to` counts for both ways, and tries don't count.
 - A cavity file is refused if it has an unknown field, if its frequency window reaches zero, or if
   `samples` is outside 64 to 16,777,216. The most take about 2.2 GB for each run in progress,
-  and 4 GB with `run --json`.
+  2.4 GB in a ramp, and 4 GB with `run --json`.
