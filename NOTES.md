@@ -1,5 +1,11 @@
 # Notes
 
+## Open question
+Should a pulse that's stable at the tap keep its figures if `--compress` spreads it to the edge of the
+time window? The ticket keeps the tap's figures and gives every stable pulse compressed ones, but
+rule 4 allows none. Rule 4 wins for now, so that run is invalid, though it's stable in a map or
+without the option.
+
 ## Rules that must always hold
 1. Each round trip visits every part exactly once, in the order that I listed them.
 2. A pulse is called stable only after both its shape and its energy have held for the required
@@ -18,6 +24,8 @@
     seed, and `carried` light never comes from a collapsed or invalid step.
 11. Refining never changes a ramp's steps. Each limit's final pair is one stable result and one that
     isn't, within the pumps of its first pair.
+12. The compressor is outside the cavity, and never changes the light that circulates.
+13. Only a stable pulse gets compressed figures, and they come from the output that was judged.
 
 ## Other rules that a user would notice
 - A run starts from a burst of noise in the middle of both windows, with no grace at the edges. So a
@@ -56,6 +64,10 @@
 - A try has the way of the pair's member that isn't stable. Tries stop early once the midway pump,
   rounded to 12 digits, is a member's own.
 - In a ramp's stable stretches, the step at `--to` counts for both ways, and tries don't count.
+- The compressor gets the judged output, which is already centered, and is watched as a fiber is. So
+  a pulse off the cavity's wavelength can drift to an edge in it, and a vast GDD is an `overflow`.
+- A run that the compressor invalidates is reported as any invalid run is, on its last trip. A line
+  on standard error says that it happened in the compressor.
 - A cavity file is refused if it has an unknown field, if its frequency window reaches zero, or if
   `samples` is outside 64 to 16,777,216. The most take about 2.2 GB for each run in progress,
   2.4 GB in a ramp, and 4 GB with `run --json`.
