@@ -1,0 +1,29 @@
+// A grating pair on the bench, which the pulse goes through after it has left the cavity.
+import ./fiber { Fiber, StepLimits }
+import ./grid { Grid }
+import ./light { Field, Invalid }
+import ./numbers { Finite }
+import ./snapshot { Snapshot }
+
+pub data Compressed { gdd_ps2: F64, duration_ps: F64, peak_w: F64, pedestal_share: F64 }
+
+fn measure(output: Snapshot, grid: Grid, gdd_ps2: Finite, faintest_pulse: F64) -> Compressed {
+  // Side lobes are expected, so the snapshot's count of pulses isn't used.
+  seen = Snapshot.of(transmit(output.field, grid, gdd_ps2), grid, faintest_pulse)
+  if seen.has_underflowed() { fail Invalid.overflow }
+
+  figures = seen.figures(grid)
+  Compressed {
+    gdd_ps2,
+    duration_ps: figures.duration_ps,
+    peak_w: figures.peak_w,
+    pedestal_share: figures.pedestal_share,
+  }
+}
+
+// It's a kilometer of fiber that only disperses. One turn of each color's phase would be exact, but
+// light could then wrap around the time window unseen, which a fiber's steps prevent.
+fn transmit(take field: Field, grid: Grid, gdd_ps2: Finite) -> Field {
+  gratings = Fiber { length_m: 1000.0, beta2_ps2_per_km: gdd_ps2, gamma_per_w_km: 0.0 }
+  gratings.transmit(field, grid, StepLimits { max_length_m: gratings.length_m })
+}
