@@ -1,11 +1,26 @@
 // A grating pair on the bench, which the pulse goes through after it has left the cavity.
+import json { Json }
+import ./design { Design }
 import ./fiber { Fiber, StepLimits }
 import ./grid { Grid }
 import ./light { Field, Invalid }
 import ./numbers { Finite }
+import ./run { Outcome }
 import ./snapshot { Snapshot }
 
 pub data Compressed { gdd_ps2: F64, duration_ps: F64, peak_w: F64, pedestal_share: F64 }
+
+pub Compressed is Json
+
+// A stable pulse's figures after the compressor. It fails as a fiber does, if light reaches an edge
+// or can't be computed.
+pub fn compress(outcome: Outcome, design: Design, gdd_ps2: Finite) -> Compressed? {
+  if outcome is :valid(finding) and finding.behavior is :stable {
+    measure(finding.output, design.grid(), gdd_ps2, design.settling.faintest_pulse)
+  } else {
+    none
+  }
+}
 
 fn measure(output: Snapshot, grid: Grid, gdd_ps2: Finite, faintest_pulse: F64) -> Compressed {
   // Side lobes are expected, so the snapshot's count of pulses isn't used.

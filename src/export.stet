@@ -1,6 +1,7 @@
 // The reports that other programs read, as JSON.
 import format { Flat }
 import json { Json }
+import ./compressor { Compressed }
 import ./grid { Grid }
 import ./ramp { Ramp, Start, Step, Way }
 import ./run { Finding, Outcome }
@@ -18,15 +19,23 @@ data Traces is Json {
   history: List<Reading>,
 }
 
-data RunRecord is Json { summary: Flat<Summary>, traces: Traces? }
+// A stable run's summary ends with its figures, so `compressed` comes straight after them.
+data RunRecord is Json { summary: Flat<Summary>, compressed: Compressed?, traces: Traces? }
 
 data StepRecord is Json { way: Way, start: Start, summary: Flat<Summary> }
 data LimitRecord is Json { stable: StepRecord, next: StepRecord }
 data RampRecord is Json { steps: List<StepRecord>, limits: List<LimitRecord> }
 
-pub fn of_run(outcome: Outcome, grid: Grid, pump: F64, seed: Int) -> Text {
+pub fn of_run(
+  outcome: Outcome,
+  grid: Grid,
+  pump: F64,
+  seed: Int,
+  compressed: Compressed? = none,
+) -> Text {
   record = RunRecord {
     summary: Flat(Summary.of(outcome, grid, pump, seed)),
+    compressed,
     traces: if outcome is :valid(finding) { traces_of(finding, grid) } else { none },
   }
 

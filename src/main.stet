@@ -3,9 +3,10 @@ import cli
 import io
 import scan
 import system
+import ./compressor { Compressed }
 import ./design { Design }
 import ./export
-import ./numbers { NonNegative }
+import ./numbers { Finite, NonNegative }
 import ./ramp
 import ./report
 import ./run
@@ -20,6 +21,7 @@ type Command =
 data RunOptions {
   pump: NonNegative = 1.0,  // multiplies each amplifier's gain_db
   seed: Int = 1,            // chooses the starting noise
+  compress: Finite?,        // also measure a stable pulse after a compressor of GDD ps2
   json: Bool,               // print JSON, with every sample of the pulse and its spectrum
 }
 
@@ -47,7 +49,7 @@ type Seeds = Int where 1 <= it <= 1_000_000
 type Tries = Int where 0 <= it <= 40
 
 Command is cli.Cli
-RunOptions is cli.Cli
+RunOptions is cli.Cli { compress as "--compress GDD" }
 MapOptions is cli.Cli
 RampOptions is cli.Cli
 
@@ -80,21 +82,31 @@ fn perform_command_line() -> u8 {
 
 fn run_once(laser: Design, options: RunOptions) -> u8 {
   // It makes one run, with the pump and seed that were asked for, and exits with 1 if that's
-  // invalid.
+  // invalid, in the cavity or in the compressor.
   claim if succeeds {
     run.simulate.calls.size == 1
-      and (result == 1) == (run.simulate(laser, options.pump, options.seed) is :invalid(_, _))
+      and (result == 1)
+        == (run.simulate(laser, options.pump, options.seed) is :invalid(_, _)
+          or compressor.compress failed _)
   }
 
   claim before run.simulate(used, pump, seed) {
     identical(used, laser) and identical(pump, options.pump) and seed == options.seed
   }
 
-  outcome = run.simulate(laser, options.pump, options.seed)
+  var outcome = run.simulate(laser, options.pump, options.seed), compressed: Compressed? = none
+  if options.compress is some(gdd_ps2) {
+    compressed = compressor.compress(outcome, laser, gdd_ps2) catch reason {
+      Log.line("roundtrip: the run became invalid in the compressor, and not in the cavity")
+      outcome = :invalid(reason, outcome.trips())
+      none
+    }
+  }
+
   if options.json {
-    print(export.of_run(outcome, laser.grid(), options.pump, options.seed))
+    print(export.of_run(outcome, laser.grid(), options.pump, options.seed, compressed))
   } else {
-    print(report.of_run(laser, outcome))
+    print(report.of_run(laser, outcome, compressed))
   }
 
   if outcome is :invalid(_, _) { invalid_run_code } else { 0 }

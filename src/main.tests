@@ -237,3 +237,78 @@ test "a ramp goes to 2 and back by nine pumps with seed 1, unless it's told othe
     expect rows == List.filled_by(17, at => Row { pump: 0.25 * F64(min(at, 16 - at)), seed: 1 })
   })
 }
+
+test "the compressor's lines follow the figures, and the rest is as it was" with scenarios {
+  with_tool(() => {
+    plain = run_command("run laser.json").stdout
+    lines = plain.lines()
+    added = ["After the compressor", "dispersion      0 ps2", lines[3], lines[5], lines[6]]
+    expect run_command("run laser.json --compress 0")
+      == CommandResult { stdout: plain.replace("Power on", added.join("\n") + "\n\nPower on") }
+  })
+}
+
+test "JSON has the compressed figures straight after the tap's, and the rest as it was"
+    with scenarios {
+  with_tool(() => {
+    plain = run_command("run laser.json --json").stdout
+    printed = run_command("run laser.json --json --compress -0.1").stdout
+    pulse = json.parse(printed).at("compressed").decode<Compressed>()
+    added = "\"compressed\":\{\"gdd_ps2\":-0.1,\"duration_ps\":{pulse.duration_ps},"
+      + "\"peak_w\":{pulse.peak_w},\"pedestal_share\":{pulse.pedestal_share}}"
+    expect printed == plain.replace(`},"traces":`, "},{added},\"traces\":")
+    expect pulse.duration_ps > 2.0 * json.parse(plain).at("figures").at("duration_ps").float()
+  })
+}
+
+test "without a stable pulse, the compressor changes nothing" with scenarios {
+  (pump, verdict) = each(("0.5", "collapsed"), ("0.75", "invalid"), ("1.25", "breathing"))
+  arguments = "run laser.json --pump {pump}{each("", " --json")}"
+  with_tool(() => {
+    plain = run_command(arguments)
+    expect plain.stdout.contains(verdict)
+    for gdd in ["-0.02", "1000"] { expect run_command("{arguments} --compress {gdd}") == plain }
+  })
+}
+
+test "light that reaches an edge in the compressor invalidates the run" with scenarios {
+  stderr = "roundtrip: the run became invalid in the compressor, and not in the cavity\n"
+  with_tool(() => {
+    expect run_command("run laser.json --compress 5") == CommandResult {
+      exit_code: 1,
+      stdout: """
+        invalid on round trip 57
+        Light reached the edge of the time window. Raise window_ps and samples together.
+        If light fills any window, the cavity isn't forming a pulse.
+
+        """,
+      stderr,
+    }
+
+    for (gdd, reason) in [("-5", "time_edge"), ("1e308", "overflow")] {
+      expect run_command("run laser.json --json --compress {gdd}") == CommandResult {
+        exit_code: 1,
+        stdout: `{"pump":1,"seed":1,"verdict":"invalid","trips":57,"reason":"` + reason + "\"}\n",
+        stderr,
+      }
+    }
+  })
+}
+
+test "only a run takes a compressor, and only a finite one" with scenarios {
+  (command, gdd) = each(
+    ("run", "nan"),
+    ("run", "inf"),
+    ("run", "-inf"),
+    ("run", "1e999"),
+    ("run", "short"),
+    ("run", ""),
+    ("map", "0"),
+    ("ramp", "0"),
+  )
+
+  with_tool(() => {
+    result = run_command("{command} laser.json --compress {gdd}")
+    expect result.exit_code == 2 and result.stdout == "" and result.stderr.contains("--compress")
+  })
+}

@@ -1,5 +1,6 @@
 // The reports that people read.
 import printf
+import ./compressor { Compressed }
 import ./design { Design }
 import ./grid { Grid }
 import ./light { Invalid }
@@ -11,7 +12,7 @@ import ./snapshot { Figures, Snapshot }
 import ./summary { Summary }
 import ./sweep { Level }
 
-pub fn of_run(design: Design, outcome: Outcome) -> Text {
+pub fn of_run(design: Design, outcome: Outcome, compressed: Compressed? = none) -> Text {
   grid = design.grid()
   var lines: List<Text> = ["{outcome.verdict()} on round trip {outcome.trips()}"]
   match outcome {
@@ -26,6 +27,7 @@ pub fn of_run(design: Design, outcome: Outcome) -> Text {
   }
 
   if outcome.figures(grid) is some(figures) { lines.push(data_sheet(figures)) }
+  if compressed is some(pulse) { lines.push(compressed_sheet(pulse)) }
   if outcome is :valid(finding) and finding.behavior is not :collapsed {
     lines.push(picture(finding.output, grid, design.settling.faintest_pulse))
   }
@@ -97,6 +99,17 @@ fn data_sheet(figures: Figures) -> Text {
     center          {figures.center_nm.to_fixed(2)} nm
     bandwidth       {figure(figures.bandwidth_nm)} nm ({figure(figures.bandwidth_thz)} THz)
     time-bandwidth  {figure(figures.time_bandwidth_product)}
+    """
+}
+
+fn compressed_sheet(pulse: Compressed) -> Text {
+  """
+
+    After the compressor
+    dispersion      {figure(pulse.gdd_ps2)} ps2
+    duration        {figure(pulse.duration_ps)} ps
+    peak power      {figure(pulse.peak_w)} W
+    pedestal        {percent(pulse.pedestal_share)} of the energy
     """
 }
 

@@ -38,6 +38,24 @@ test "each figure is printed beside its own name and unit" {
     """
 }
 
+test "so is each compressed figure" {
+  pulse = Compressed {
+    gdd_ps2: -0.987654,
+    duration_ps: 0.123456,
+    peak_w: 3456.78,
+    pedestal_share: 0.04567,
+  }
+
+  expect compressed_sheet(pulse) == """
+
+    After the compressor
+    dispersion      -0.9877 ps2
+    duration        0.1235 ps
+    peak power      3457 W
+    pedestal        4.57% of the energy
+    """
+}
+
 test "the plots show the brighter pulse as the earlier and bluer one" {
   // Each plot ends where its Gaussians fall to 0.2% of the higher peak.
   expect report_on(:multiple(2, 2, true), unequal_pair(test_grid())) == """
