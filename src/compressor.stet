@@ -3,7 +3,7 @@ import json { Json }
 import ./design { Design }
 import ./fiber { Fiber, StepLimits }
 import ./grid { Grid }
-import ./light { Field, Invalid }
+import ./light { Field, Invalid, is_clear_of_edges }
 import ./numbers { Finite }
 import ./run { Outcome }
 import ./snapshot { Snapshot }
@@ -15,6 +15,17 @@ pub Compressed is Json
 // A stable pulse's figures after the compressor. It fails as a fiber does, if light reaches an edge
 // or can't be computed.
 pub fn compress(outcome: Outcome, design: Design, gdd_ps2: Finite) -> Compressed? {
+  // Only a stable pulse has compressed figures, and nothing else can fail here.
+  claim (fails or result is not none) == (outcome.verdict() == "stable")
+
+  // They come from the output that was judged.
+  claim if succeeds and result is some(pulse) and outcome is :valid(found) {
+    identical(pulse, measure(found.output, design.grid(), gdd_ps2, design.settling.faintest_pulse))
+  }
+
+  // No failed edge check is ignored.
+  claim if light.check_edges failed _ { fails }
+
   if outcome is :valid(finding) and finding.behavior is :stable {
     measure(finding.output, design.grid(), gdd_ps2, design.settling.faintest_pulse)
   } else {
@@ -23,6 +34,22 @@ pub fn compress(outcome: Outcome, design: Design, gdd_ps2: Finite) -> Compressed
 }
 
 fn measure(output: Snapshot, grid: Grid, gdd_ps2: Finite, faintest_pulse: F64) -> Compressed {
+  // The light that leaves is centered and measured just as the tap's is.
+  claim if succeeds {
+    leaving = transmit(output.field, grid, gdd_ps2)
+    expected = Snapshot.of(leaving, grid, faintest_pulse).figures(grid)
+    identical(result.gdd_ps2, gdd_ps2)
+      and identical(result.duration_ps, expected.duration_ps)
+      and identical(result.peak_w, expected.peak_w)
+      and identical(result.pedestal_share, expected.pedestal_share)
+  }
+
+  // Light at an edge of either window is never measured.
+  claim before Snapshot.figures(measured) {
+    is_clear_of_edges(measured.field.samples)
+      and is_clear_of_edges(measured.field.into_spectrum(grid).samples)
+  }
+
   // Side lobes are expected, so the snapshot's count of pulses isn't used.
   seen = Snapshot.of(transmit(output.field, grid, gdd_ps2), grid, faintest_pulse)
   if seen.has_underflowed() { fail Invalid.overflow }

@@ -94,6 +94,41 @@ fn run_once(laser: Design, options: RunOptions) -> u8 {
     identical(used, laser) and identical(pump, options.pump) and seed == options.seed
   }
 
+  // The compressor gets the finished run, and only if it was asked for.
+  claim before compressor.compress(given, used, gdd_ps2) {
+    last run.simulate returned found
+      and identical(given, found)
+      and identical(used, laser)
+      and identical(options.compress, gdd_ps2)
+  }
+
+  claim if succeeds {
+    (compressor.compress never called) == (options.compress is none)
+  }
+
+  // Either report gets the run as it ended and what the compressor measured, or else no figures.
+  claim before report.of_run(_, shown, pulse) {
+    if compressor.compress failed _ {
+      shown is :invalid(_, _) and pulse is none
+    } else {
+      last run.simulate returned found
+        and identical(shown, found)
+        and ((options.compress is none and pulse is none)
+          or (last compressor.compress returned measured and identical(pulse, measured)))
+    }
+  }
+
+  claim before export.of_run(shown, _, _, _, pulse) {
+    if compressor.compress failed _ {
+      shown is :invalid(_, _) and pulse is none
+    } else {
+      last run.simulate returned found
+        and identical(shown, found)
+        and ((options.compress is none and pulse is none)
+          or (last compressor.compress returned measured and identical(pulse, measured)))
+    }
+  }
+
   var outcome = run.simulate(laser, options.pump, options.seed), compressed: Compressed? = none
   if options.compress is some(gdd_ps2) {
     compressed = compressor.compress(outcome, laser, gdd_ps2) catch reason {
