@@ -312,3 +312,36 @@ test "only a run takes a compressor, and only a finite one" with scenarios {
     expect result.exit_code == 2 and result.stdout == "" and result.stderr.contains("--compress")
   })
 }
+
+// It's stable with a window of 4000 ps if its filter is at 1064.05 nm. At 1065 nm, it needs 4096
+// samples too.
+fn narrowband_laser(window_ps: Int, center_nm: F64) -> Text {
+  """
+    \{"wavelength_nm": 1064, "window_ps": {window_ps}, "samples": 1024, "parts": [
+      \{"type": "amplifier", "length_m": 1, "beta2_ps2_per_km": 23, "gamma_per_w_km": 4,
+        "gain_db": 20, "saturation_pj": 20, "bandwidth_nm": 40},
+      \{"type": "fiber", "length_m": 2, "beta2_ps2_per_km": 23, "gamma_per_w_km": 4},
+      \{"type": "tap", "fraction": 0.3},
+      \{"type": "absorber", "depth": 0.4, "saturation_w": 1},
+      \{"type": "filter", "bandwidth_nm": 0.03, "center_nm": {center_nm}, "order": 4}]}
+    """
+}
+
+test "every command refuses a filter that the samples would miss, and says what to change"
+    with scenarios {
+  (window_ps, center_nm, remedy) =
+    each((40, 1064.05, "raise window_ps"), (4000, 1065.0, "check center_nm or raise samples"))
+  arguments = each(
+    "run c.json",
+    "map c.json --from 0.5 --to 1 --points 2 --seeds 1",
+    "ramp c.json --points 2 --json",
+  )
+
+  with_tool(() => {
+    scenarios.write_file("c.json", narrowband_laser(window_ps, center_nm))
+    result = run_command(arguments)
+    expect result.exit_code == 2 and result.stdout == ""
+    expect result.stderr.starts_with("roundtrip: c.json: parts[4]: ")
+    expect result.stderr.ends_with(": {remedy}\n")
+  })
+}
