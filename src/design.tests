@@ -1,3 +1,9 @@
+import ./run
+
+type Hundredths = Int where 1 <= it <= 400
+type TenthsOfSamples = Int where -480 <= it <= 480
+type Order = Int where 1 <= it <= 8
+
 const valid = """
   \{"wavelength_nm": 1550, "window_ps": 20, "samples": 256, "settling": \{"max_trips": 500}, "parts": [
     \{"type": "amplifier", "length_m": 1, "beta2_ps2_per_km": 20, "gamma_per_w_km": 3,
@@ -63,4 +69,32 @@ test "a cavity has exactly one tap" {
 test "a misspelled setting isn't ignored" {
   expect complaint("fixed_loss", "fixed_los").starts_with("parts[2].fixed_los:")
   expect complaint(`"gain_db"`, `"beta3": 1, "gain_db"`).starts_with("parts[0].beta3:")
+}
+
+test "a laser with gain at its filter's color is refused or keeps its light, on any grid" (
+  width: Hundredths,
+  offset: TenthsOfSamples,
+  order: Order,
+  seed: Int,
+) {
+  // The filter is up to four samples wide, and up to 48 from the middle of a window of 64. A trip
+  // gains 10 dB, and the tap takes 3 dB.
+  window_ps = each(10.0, 4000.0)
+  center_nm = 299_792.458 / (299_792.458 / 1550.0 + F64(offset) / 10.0 / window_ps)
+  bandwidth_nm = F64(width) / 100.0 / window_ps * center_nm * center_nm / 299_792.458
+  laser = parse("""
+    \{"wavelength_nm": 1550, "window_ps": {window_ps}, "samples": 64,
+      "settling": \{"hold_trips": 10, "max_trips": 20}, "parts": [
+      \{"type": "amplifier", "length_m": 0.1, "beta2_ps2_per_km": 0, "gamma_per_w_km": 0,
+        "gain_db": 10, "saturation_pj": 1e9, "bandwidth_nm": 1e6},
+      \{"type": "tap", "fraction": 0.5},
+      \{"type": "filter", "bandwidth_nm": {bandwidth_nm}, "center_nm": {center_nm},
+        "order": {order}}]}
+    """) catch _ {
+    // A filter that's over a sample wide and centered among the samples is never refused.
+    expect width <= 100 or offset.abs() > 310
+    return
+  }
+
+  expect run.simulate(laser, 1.0, seed).verdict() != "collapsed"
 }
