@@ -68,6 +68,8 @@ without the option.
   a pulse off the cavity's wavelength can drift to an edge in it, and a vast GDD is an `overflow`.
 - A run that the compressor invalidates is reported as any invalid run is, on its last trip. A line
   on standard error says that it happened in the compressor.
+- A filter's width in THz is taken at its own center. Its band must reach the span from the lowest
+  frequency sample to the highest, so the window's last spacing at the blue end doesn't count.
 - A cavity file is refused if it has an unknown field, if its frequency window reaches zero, or if
   `samples` is outside 64 to 16,777,216. The most take about 2.2 GB for each run in progress,
   2.4 GB in a ramp, and 4 GB with `run --json`.

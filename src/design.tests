@@ -71,6 +71,39 @@ test "a misspelled setting isn't ignored" {
   expect complaint(`"gain_db"`, `"beta3": 1, "gain_db"`).starts_with("parts[0].beta3:")
 }
 
+// What's wrong once these filters have taken the last one's place.
+fn filter_complaint(filters: [Str]) -> Text {
+  complaint(`"bandwidth_nm": 12`, filters.join(`}, {"type": "filter", `))
+}
+
+test "a filter may be as narrow as the spacing of the samples, at its own color" {
+  // The spacing is 0.4007 nm at 1550 nm, and 0.4216 nm at 1590 nm.
+  (filter, fits) = each(
+    (`"bandwidth_nm": 0.401`, true),
+    (`"bandwidth_nm": 0.4`, false),
+    (`"bandwidth_nm": 0.422, "center_nm": 1590`, true),
+    (`"bandwidth_nm": 0.421, "center_nm": 1590`, false),
+  )
+
+  narrow = "the filter is narrower than the spacing of the frequency samples: raise window_ps"
+  expect filter_complaint([filter]) == if fits { "none" } else { "parts[4]: {narrow}" }
+}
+
+test "a filter's center may be outside the window, if its band reaches a sample" {
+  // The samples run from 1500.73 to 1603.04 nm.
+  (center_nm, fits) = each((1499.7, false), (1499.8, true), (1604.0, true), (1604.1, false))
+  outside = "the filter's band is outside the frequency window: check center_nm or raise samples"
+  expect filter_complaint(["\"bandwidth_nm\": 2, \"center_nm\": {center_nm}"])
+    == if fits { "none" } else { "parts[4]: {outside}" }
+}
+
+test "the first filter that doesn't fit is named, and narrowness comes first" {
+  (good, outside) = (`"bandwidth_nm": 2`, `"bandwidth_nm": 2, "center_nm": 1030`)
+  both = `"bandwidth_nm": 0.01, "center_nm": 1030`
+  expect filter_complaint([good, outside, both]).starts_with("parts[5]: the filter's band")
+  expect filter_complaint([both, outside]).starts_with("parts[4]: the filter is narrower")
+}
+
 test "a laser with gain at its filter's color is refused or keeps its light, on any grid" (
   width: Hundredths,
   offset: TenthsOfSamples,

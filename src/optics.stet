@@ -23,11 +23,19 @@ pub Filter is Json
 pub Absorber is Json
 pub Tap is Json
 
-pub fn Filter.transmit(self, take field: Field, grid: Grid) -> Field {
-  center_nm = @center_nm else grid.center_nm
-  center_thz = frequency_thz(center_nm) - frequency_thz(grid.center_nm)
-  half_width_thz = @bandwidth_nm / nm_per_thz(center_nm) / 2.0
+// Where a filter passes at least half of the power. Its center is an offset from the cavity's.
+pub data Band { center_thz: F64, half_width_thz: F64 }
 
+pub fn Filter.band(self, cavity_nm: F64) -> Band {
+  center_nm = @center_nm else cavity_nm
+  Band {
+    center_thz: frequency_thz(center_nm) - frequency_thz(cavity_nm),
+    half_width_thz: @bandwidth_nm / nm_per_thz(center_nm) / 2.0,
+  }
+}
+
+pub fn Filter.transmit(self, take field: Field, grid: Grid) -> Field {
+  Band { center_thz, half_width_thz } = @band(grid.center_nm)
   var spectrum = field.into_spectrum(grid)
   for at, edit sample in spectrum.samples {
     detuning = (grid.offset_thz(at) - center_thz).abs() / half_width_thz
