@@ -190,3 +190,23 @@ test "light collapses if the cavity loses every color, and not if it has gain fo
   expect simulate(laser, 1.0, seed) is :valid(finding)
     and (finding.behavior == :collapsed) != does_lase
 }
+
+// Its two filters block faint light, so it doesn't start from noise.
+const mamyshev_oscillator = """
+  \{"wavelength_nm": 1035, "window_ps": 60, "samples": 2048, "parts": [
+    \{"type": "amplifier", "length_m": 2, "beta2_ps2_per_km": 23, "gamma_per_w_km": 4,
+      "gain_db": 25, "saturation_pj": 5000, "bandwidth_nm": 40},
+    \{"type": "filter", "bandwidth_nm": 4, "center_nm": 1029, "order": 2},
+    \{"type": "amplifier", "length_m": 2, "beta2_ps2_per_km": 23, "gamma_per_w_km": 4,
+      "gain_db": 25, "saturation_pj": 5000, "bandwidth_nm": 40},
+    \{"type": "tap", "fraction": 0.8},
+    \{"type": "filter", "bandwidth_nm": 4, "center_nm": 1041, "order": 2}]}
+  """
+
+test "light that dies between two filters collapses" {
+  (pump, trips_by_seed) = each((0.5, [1, 1, 1]), (0.75, [2, 2, 1]), (1.0, [2, 2, 2]))
+  for at, trips in trips_by_seed {
+    outcome = simulate(design.parse(mamyshev_oscillator), pump, at + 1)
+    expect outcome.verdict() == "collapsed" and outcome.trips() == trips
+  }
+}

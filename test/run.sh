@@ -46,3 +46,12 @@ to_full_disk() { "$PROGRAM" "$@" > /dev/full; }
 
 expect_exit 3 to_full_disk --help
 expect_exit 3 to_full_disk run --help
+
+# Light that grows from under one photon to the edge of the time window is invalid.
+sed '1s/{/{"noise": {"energy_pj": 1e-20},/' "$examples/soliton.json" > faint.json
+expect_exit 1 "$PROGRAM" run faint.json --pump 0.4
+diff -u - out <<'END'
+invalid on round trip 102
+Light reached the edge of the time window. Raise window_ps and samples together.
+If light fills any window, the cavity isn't forming a pulse.
+END
