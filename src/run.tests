@@ -1,11 +1,15 @@
 import format { Flat }
-import ./fiber { Amplifier, Fiber }
+import ./cavity { Part }
+import ./fiber { Amplifier, Fiber, StepLimits }
 import ./lasers { quick_laser }
 import ./optics { Absorber, Filter, Tap }
 import ./shapes { gaussian, test_grid }
 
 type Decades = Int where 0 <= it <= 20
 type OffsetNm = Int where -30 <= it <= 30
+type ApartNm = Int where 16 <= it <= 60
+type Order = Int where 1 <= it <= 4
+type TapPosition = Int where 0 <= it <= 2
 
 fn finding_at(pump: F64, seed: Int = 1, max_trips: Int = 100) -> Finding {
   laser = design.parse(quick_laser.replace(`"max_trips": 100`, "\"max_trips\": {max_trips}"))
@@ -209,4 +213,77 @@ test "light that dies between two filters collapses" {
     outcome = simulate(design.parse(mamyshev_oscillator), pump, at + 1)
     expect outcome.verdict() == "collapsed" and outcome.trips() == trips
   }
+}
+
+test "filters that block each other make any light collapse, however they're arranged" (
+  faintness: Decades,
+  apart_nm: ApartNm,
+  order: Order,
+  tap_at: TapPosition,
+  seed: Int,
+) {
+  var parts = [-0.5, 0.5].map(side => Part.filter(Filter {
+    bandwidth_nm: 4.0,
+    center_nm: 1550.0 + side * F64(apart_nm),
+    order: F64(order),
+  }))
+
+  parts.insert(tap_at, :tap(Tap { fraction: 0.5 }))
+  noise = Noise { energy_pj: F64(10).powi(-faintness) }
+  laser = Design { wavelength_nm: 1550.0, window_ps: 64.0, samples: 1024, noise, parts }
+  expect simulate(laser, 1.0, seed).verdict() == "collapsed"
+}
+
+// Ways to reach an edge, and about how much of the noise's energy is left when it does.
+table Mishap     | share_left: F64 {
+  long_noise     | 1.0
+  broad_noise    | 1.0
+  long_fiber     | 1.0
+  narrow_filter  | 0.09
+  filter_at_edge | 1e-13
+}
+
+test "light at an edge is invalid, unless it's under a photon and collapses on that trip" (
+  mishap: Mishap,
+  faintness: Decades,
+  seed: Int,
+) {
+  // The edge is reached before the tap, which leaves a billionth of the light.
+  glass = Fiber { length_m: 0.1, beta2_ps2_per_km: 0.0, gamma_per_w_km: 0.0 }
+  var laser = Design {
+    wavelength_nm: 1550.0,
+    window_ps: 16.0,
+    samples: 64,
+    noise: Noise { energy_pj: F64(10).powi(-faintness) },
+    steps: StepLimits { max_phase_rad: 1.0 },
+    parts: [:tap(Tap { fraction: 1.0 - 1e-9 })],
+  }
+
+  match mishap {
+    :long_noise => laser.noise.duration_ps = 1000.0
+    :broad_noise => laser.noise.bandwidth_nm = 1000.0
+    :long_fiber => laser.parts.insert(0, :fiber(Fiber { ..glass, beta2_ps2_per_km: 1e5 }))
+    :narrow_filter => {
+      laser.noise = Noise { ..laser.noise, duration_ps: 0.7, bandwidth_nm: 0.01 }
+      laser.parts.insert(0, :filter(Filter { bandwidth_nm: 0.6, order: 8.0 }))
+    }
+    :filter_at_edge =>
+      laser.parts.insert(0, :filter(Filter { bandwidth_nm: 2.0, center_nm: 1565.5, order: 2.0 }))
+  }
+
+  // An amplifier may then more than make up for the tap.
+  grows = each(false, true)
+  if grows {
+    laser.parts.push(:amplifier(Amplifier {
+      fiber: Flat(glass),
+      gain_db: 95.0,
+      saturation_pj: 1e9,
+      bandwidth_nm: 1e6,
+    }))
+  }
+
+  outcome = simulate(laser, 1.0, seed)
+  is_faint = laser.noise.energy_pj * mishap.share_left < 1.28e-7  // One photon.
+  expect outcome.verdict() == if is_faint and not grows { "collapsed" } else { "invalid" }
+  expect outcome.trips() == 1
 }
