@@ -1,6 +1,10 @@
 # Notes
 
-## Open question
+## Open questions
+Does "light of under one photon at an edge" mean all of the light, or just the part that's in the
+edge? For now it's all of it, which excuses less. So 100 photons with a thousandth of them at an edge
+make the run invalid, even if it would collapse on that trip.
+
 Should a pulse that's stable at the tap keep its figures if `--compress` spreads it to the edge of the
 time window? The ticket keeps the tap's figures and gives every stable pulse compressed ones, but
 rule 4 allows none. Rule 4 wins for now, so that run is invalid, though it's stable in a map or
@@ -12,7 +16,8 @@ without the option.
    number of trips.
 3. Two pulses are never passed off as one stable pulse.
 4. If light reaches the edge of the time or frequency window, the run is invalid, and I get no
-   figures for a pulse.
+   figures for a pulse. The one exception is light of under one photon, if the run collapses on
+   that same trip.
 5. The figures are what the physics gives, and only an amplifier ever adds energy.
 6. The same cavity, pump and seed give the same answer, in a map or in a run of its own.
 7. Light that's split on more than three quarters of its last quarter's trips is never called
@@ -26,6 +31,7 @@ without the option.
     isn't, within the pumps of its first pair.
 12. The compressor is outside the cavity, and never changes the light that circulates.
 13. Only a stable pulse gets compressed figures, and they come from the output that was judged.
+14. A run is collapsed only if under one photon is left, and none of its colors is growing.
 
 ## Other rules that a user would notice
 - A run starts from a burst of noise in the middle of both windows, with no grace at the edges. So a
@@ -38,8 +44,10 @@ without the option.
   README.md says under Verdicts.
 - Steps have no limit, so a run is never refused for how long it would take.
 - After each trip the time window is centered on the light, so a pulse that only drifts is stable.
-  Light that this moves to an edge invalidates the run.
-- Noise that starts at an edge makes trip 1 invalid, even if the first part would have dimmed it.
+  Light that this moves to an edge counts as having reached it.
+- Noise that starts at an edge is at an edge on trip 1, even if the first part would have dimmed it.
+- If faint light reaches an edge and the run doesn't collapse on that trip, the reason given is that
+  first edge, whatever else goes wrong later in the trip.
 - An output under about 1e-292 pJ or W is too small to compute, and invalidates the run as
   `overflow`, unless the light has collapsed.
 - Shape means power against time and against frequency. A pulse's overall phase may turn.
@@ -60,7 +68,7 @@ without the option.
 - A ramp rounds its pumps, prints and exits as a map does, and has a map's defaults. Its pumps are
   the same from either end. Ends that differ only after 12 digits give steps at equal pumps.
 - Every carried step and try is stirred with the same burst, which has the widths of the file's
-  `noise`. Stirring adds no energy, and stirred light at an edge makes trip 1 invalid.
+  `noise`. Stirring adds no energy, and stirred light at an edge is treated as noise there is.
 - A try has the way of the pair's member that isn't stable. Tries stop early once the midway pump,
   rounded to 12 digits, is a member's own.
 - In a ramp's stable stretches, the step at `--to` counts for both ways, and tries don't count.

@@ -2,7 +2,7 @@
 import json { Json }
 import ./fiber { Amplifier, Fiber, StepLimits }
 import ./grid { Grid }
-import ./light { Field, is_clear_of_edges }
+import ./light { Field, is_allowed }
 import ./optics { Absorber, Filter, Tap }
 
 pub type Part = fiber(Fiber) | amplifier(Amplifier) | filter(Filter) | absorber(Absorber) | tap(Tap)
@@ -13,6 +13,8 @@ pub type Parts = List<Part>
   where it.count(part => part is :tap(_)) == 1, "must have exactly one tap"
 
 pub data Cavity { parts: Parts, grid: Grid, steps: StepLimits, pump: F64 }
+
+pub fn Cavity.lenient(self) -> Cavity { Cavity { ..self, grid: @grid.lenient() } }
 
 // The light that's still in the cavity, and what has left by the tap.
 pub data Trip { circulating: Field, output: Field }
@@ -66,9 +68,9 @@ fn Cavity.visit(self, part: Part, take field: Field) -> Field {
     })
   }
 
-  // Light only leaves a part if it's clear of the edges of both windows.
+  // Light only leaves a part if the edges of both windows allow it.
   claim if succeeds {
-    is_clear_of_edges(result.samples) and is_clear_of_edges(result.into_spectrum(@grid).samples)
+    is_allowed(result.samples, @grid) and is_allowed(result.into_spectrum(@grid).samples, @grid)
   }
 
   leaving = match part {

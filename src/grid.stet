@@ -2,6 +2,7 @@
 import ./fourier { Plan }
 
 const light_speed_nm_per_ps = 299_792.458
+const planck_pj_per_thz = 6.62607015e-10
 
 // Each edge of a window is this many times narrower than the whole.
 pub const edges_per_window = 16
@@ -12,11 +13,16 @@ pub type Grid {
   pub readonly window_ps: F64,
   pub readonly center_nm: F64,
   pub readonly plan: Plan,
+  pub readonly is_lenient: Bool = false,  // Whether light of under one photon may be at an edge.
 }
 
 pub fn Grid.new(size: Size, window_ps: F64, center_nm: F64) -> Grid {
   Grid { size, window_ps, center_nm, plan: Plan.new(size) }
 }
+
+pub fn Grid.lenient(self) -> Grid { Grid { ..self, is_lenient: true } }
+
+pub fn Grid.photon_pj(self) -> F64 { planck_pj_per_thz * frequency_thz(@center_nm) }
 
 pub fn Grid.sample_ps(self) -> F64 { @window_ps / F64(@size) }
 pub fn Grid.sample_thz(self) -> F64 { 1.0 / @window_ps }

@@ -34,21 +34,31 @@ pub spec fn is_clear_of_edges(samples: [Complex]) -> Bool {
   total.is_finite() and first + last <= 1e-4 * total
 }
 
-fn check_edges(samples: [Complex], edge: Invalid) {
-  claim succeeds == is_clear_of_edges(samples)
+pub spec fn is_under_one_photon(samples: [Complex], grid: Grid) -> Bool {
+  total_power(samples) * grid.sample_ps() < grid.photon_pj()
+}
+
+pub spec fn is_allowed(samples: [Complex], grid: Grid) -> Bool {
+  is_clear_of_edges(samples)
+    or (grid.is_lenient and total_power(samples).is_finite() and is_under_one_photon(samples, grid))
+}
+
+fn check_edges(samples: [Complex], edge: Invalid, grid: Grid) {
+  claim succeeds == is_allowed(samples, grid)
 
   total = total_power(samples)
   if not total.is_finite() { fail Invalid.overflow }
   is_clear = edge_power(samples) <= max_edge_share * total
-  if not is_clear { fail edge }
+  is_excused = grid.is_lenient and total * grid.sample_ps() < grid.photon_pj()
+  if not is_clear and not is_excused { fail edge }
 }
 
-pub fn Field.check(self) { check_edges(@samples, :time_edge) }
-pub fn Spectrum.check(self) { check_edges(@samples, :frequency_edge) }
+pub fn Field.check(self, grid: Grid) { check_edges(@samples, :time_edge, grid) }
+pub fn Spectrum.check(self, grid: Grid) { check_edges(@samples, :frequency_edge, grid) }
 
 pub fn Field.check_both_windows(self, grid: Grid) {
   claim if succeeds {
-    is_clear_of_edges(@samples) and is_clear_of_edges(@into_spectrum(grid).samples)
+    is_allowed(@samples, grid) and is_allowed(@into_spectrum(grid).samples, grid)
   }
 
   _ = (copy self).into_spectrum(grid)
@@ -94,26 +104,26 @@ pub fn Field.scaled(self, ratio: F64) -> Field {
 // Both conversions check both windows, so light is watched at every step inside a fiber too.
 pub fn Field.into_spectrum(take self, grid: Grid) -> Spectrum {
   claim if succeeds {
-    is_clear_of_edges(old @samples) and is_clear_of_edges(result.samples)
+    is_allowed(old @samples, grid) and is_allowed(result.samples, grid)
   }
 
-  @check()
+  @check(grid)
   var samples = take @samples
   scale_alternating(edit samples)
   grid.plan.transform(edit samples)
   spectrum = Spectrum { samples }
-  spectrum.check()
+  spectrum.check(grid)
   spectrum
 }
 
 pub fn Spectrum.into_field(take self, grid: Grid) -> Field {
   claim if succeeds {
-    is_clear_of_edges(old @samples) and is_clear_of_edges(result.samples)
+    is_allowed(old @samples, grid) and is_allowed(result.samples, grid)
   }
 
-  @check()
+  @check(grid)
   field = @into_field_unchecked(grid)
-  field.check()
+  field.check(grid)
   field
 }
 

@@ -25,18 +25,27 @@ test "the edge is the outer sixteenth, and may hold one part in ten thousand" {
   var samples = List.filled(64, complex.zero)
   samples[32].re = (1.0 - share).sqrt()
   samples[at].im = share.sqrt()
-  field = Field { samples }
+  (field, grid) = (Field { samples }, Grid.new(64, 32.0, 1550.0))
   if share > 1e-4 and (at < 4 or at >= 60) {
-    expect field.check() fails :time_edge
+    expect field.check(grid) fails :time_edge
   } else {
-    field.check()
+    field.check(grid)
   }
 }
 
 test "a field that has overflowed is refused" {
   value = each(F64.nan(), F64.infinity(), 1e200)
   expect field_of(test_grid(), time => if time == 0.0 { value } else { 0.0 })
-    .check() fails :overflow
+    .check(each(test_grid(), test_grid().lenient())) fails :overflow
+}
+
+test "only a lenient grid allows light at an edge, and only under one photon in all" {
+  // A photon is 1.2816e-7 pJ, and about half of this pulse is at the edge.
+  grid = test_grid()
+  pulse = gaussian(grid, 1.0 / 1.064467, 1.0, at_ps: 14.0)  // 1 pJ
+  expect pulse.scaled(1.28e-7).check(grid.lenient()) succeeds
+  expect pulse.scaled(1.29e-7).check(grid.lenient()) fails :time_edge
+  expect pulse.scaled(1e-100).check(grid) fails :time_edge
 }
 
 test "centering undoes a drift, even of part of a sample" {

@@ -3,7 +3,7 @@ import json { Json }
 import random
 import ./complex { Complex }
 import ./grid { Grid, nm_per_thz }
-import ./light { Field, Spectrum, is_clear_of_edges }
+import ./light { Field, Spectrum }
 import ./numbers { Positive }
 
 // Light is stirred with noise that has this share of its energy.
@@ -19,11 +19,6 @@ pub data Noise {
 pub Noise is Json
 
 pub fn Noise.burst(self, grid: Grid, seed: Int) -> Field {
-  // Noise gets no grace. It's checked here, since a cavity's first part might dim its edges.
-  claim if succeeds {
-    is_clear_of_edges(result.samples) and is_clear_of_edges(result.into_spectrum(grid).samples)
-  }
-
   duration_ps = @duration_ps else (grid.window_ps / 8.0)
   bandwidth_thz =
     @bandwidth_nm.map(nm => nm / nm_per_thz(grid.center_nm)) else (grid.window_thz() / 8.0)
@@ -36,26 +31,17 @@ pub fn Noise.burst(self, grid: Grid, seed: Int) -> Field {
 
   var field = Spectrum { samples: colors }.into_field_unchecked(grid)
   for at, edit sample in field.samples { sample = sample * envelope(grid.time_ps(at), duration_ps) }
-  burst = field.scaled(@energy_pj / field.energy_pj(grid))
-  burst.check_both_windows(grid)
-  burst
+  field.scaled(@energy_pj / field.energy_pj(grid))
 }
 
 // Adds a little of the seed's burst, since a perfectly clean pulse can hide an instability. The
 // light keeps its energy.
 pub fn Noise.stir(self, field: Field, grid: Grid, seed: Int) -> Field {
-  // Stirred light gets no grace at the edges either.
-  claim if succeeds {
-    is_clear_of_edges(result.samples) and is_clear_of_edges(result.into_spectrum(grid).samples)
-  }
-
   energy_pj = field.energy_pj(grid)
   burst = @burst(grid, seed)
   var sum = burst.scaled(stirring_share * energy_pj / burst.energy_pj(grid))
   for at, edit sample in sum.samples { sample = sample + field.samples[at] }
-  stirred = sum.scaled(energy_pj / sum.energy_pj(grid))
-  stirred.check_both_windows(grid)
-  stirred
+  sum.scaled(energy_pj / sum.energy_pj(grid))
 }
 
 fn envelope(position: F64, width: F64) -> F64 { (-2.0 * (position / width).powi(2)).exp2() }

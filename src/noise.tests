@@ -1,5 +1,5 @@
 import ./profile { count_pulses }
-import ./shapes { added, detuned, gaussian, mismatch, test_grid }
+import ./shapes { added, gaussian, mismatch, test_grid }
 
 type Decades = Int where -100 <= it <= 100
 
@@ -36,10 +36,4 @@ test "stirring keeps the energy, and adds a ten-thousandth of it as the seed's b
 
   sum = added(pulse, Noise { energy_pj: energy_pj / 10_000.0 }.burst(grid, seed))
   expect mismatch(stirred, sum.scaled(energy_pj / sum.energy_pj(grid))) < 1e-12
-}
-
-test "stirred light at an edge is refused" {
-  grid = test_grid()
-  expect Noise {}.stir(gaussian(grid, 1.0, 1.0, at_ps: 14.0), grid, 1) fails :time_edge
-  expect Noise {}.stir(detuned(gaussian(grid, 1.0, 1.0), grid, 7.0), grid, 1) fails :frequency_edge
 }

@@ -1,15 +1,13 @@
 // Sends light around a cavity until it settles, dies away, reaches an edge or runs out of trips.
 import ./cavity { Cavity }
 import ./design { Design }
-import ./grid { Grid, frequency_thz }
+import ./grid { Grid }
 import ./hold { Hold, Settling, has_held_since }
-import ./light { Field, Invalid }
+import ./light { Field, Invalid, is_allowed, is_under_one_photon }
 import ./noise { Noise }
 import ./profile
 import ./snapshot { Figures, Snapshot }
 import ./trend { Breathing, Reading, Split, is_mostly_split, late_counts, split_trips }
-
-const planck_pj_per_thz = 6.62607015e-10
 
 pub type Behavior =
   | stable
@@ -89,10 +87,6 @@ pub fn Outcome.split(self) -> Split? {
   }
 }
 
-spec fn is_under_one_photon(field: Field, grid: Grid) -> Bool {
-  field.energy_pj(grid) < photon_pj(grid.center_nm)
-}
-
 // A run from the seed's noise.
 pub fn simulate(design: Design, pump: F64, seed: Int) -> Outcome uses nothing {
   claim identical(result, simulate_from(design, pump, seed, none).outcome)
@@ -133,7 +127,7 @@ pub fn simulate_from(design: Design, pump: F64, seed: Int, carried: Field?) -> E
 
   // Light is only said to have died away if less than a photon of it is left.
   claim if result.outcome is :valid(finding) and finding.behavior is :collapsed {
-    last advance returned trip and is_under_one_photon(trip.next, design.grid())
+    last advance returned trip and is_under_one_photon(trip.next.samples, design.grid())
   }
 
   // Light that has neither held nor died gets every trip that it's allowed.
@@ -193,29 +187,32 @@ pub fn simulate_from(design: Design, pump: F64, seed: Int, carried: Field?) -> E
       and identical(trip.output, output)
   }
 
-  // A run is invalid exactly when its start or a trip was, and no failed edge check is ignored.
-  claim (result.outcome is :invalid(_, _))
-    == (Noise.burst failed _ or Noise.stir failed _ or advance failed _)
-  claim if light.check_edges failed _ { result.outcome is :invalid(_, _) }
+  // The edges are watched from the starting light on, and at first with no leniency.
+  claim before advance(used, _, _, is_first) {
+    not used.grid.is_lenient and is_first == (advance never called)
+  }
+
+  // A run is invalid exactly when a trip was. One that fails an edge check has no further trip,
+  // and is invalid or collapsed.
+  claim (result.outcome is :invalid(_, _)) == (advance failed _)
+  claim before advance(_) { not (light.check_edges failed _) }
+  claim if light.check_edges failed _ { result.outcome.verdict() is "invalid" | "collapsed" }
   claim never uses light.Spectrum.into_field_unchecked except [
     light.Spectrum.into_field,
     Noise.burst,
   ]
 
   cavity = design.cavity(pump)
-  var field = starting_light(design.noise, cavity.grid, seed, carried) catch reason {
-    return Ending { outcome: :invalid(reason, 1), next: none }
-  }
-
+  var field = starting_light(design.noise, cavity.grid, seed, carried)
   var hold = Hold.new(design.settling), history = List<Reading>()
   loop {
     invariant hold.seen.size == advance.calls.size and identical(hold.settling, design.settling)
     invariant advance.calls.size == Hold.observe.calls.size
     invariant history.size == advance.calls.size and history.size < design.settling.max_trips
-    invariant not (Hold.observe returned true)
+    invariant not (Hold.observe returned true) and not (light.check_edges failed _)
     invariant every at, reading in history { reading.pulses == hold.seen[at].pulses }
 
-    progress = advance(cavity, field, design.settling) catch reason {
+    progress = advance(cavity, field, design.settling, is_first: history.is_empty()) catch reason {
       return Ending { outcome: :invalid(reason, history.size + 1), next: none }
     }
 
@@ -256,8 +253,35 @@ fn starting_light(noise: Noise, grid: Grid, seed: Int, carried: Field?) -> Field
 // The light that starts the next trip, and what this one showed.
 data Progress { next: Field, output: Snapshot, has_died: Bool }
 
+// What's left of dying light may be only rounding errors, which fill both windows. So a trip that
+// fails is worked out again with light of under one photon allowed at the edges, and that counts
+// only if the light dies on it.
+fn advance(cavity: Cavity, field: Field, settling: Settling, is_first: Bool) -> Progress {
+  // The trip is one in this cavity, unless that failed and the light dies in a lenient one.
+  claim before make_trip(used, start, used_settling, checks_start) {
+    identical(used, if make_trip failed _ { cavity.lenient() } else { cavity })
+      and identical(start, field)
+      and identical(used_settling, settling)
+      and checks_start == is_first
+  }
+
+  claim if succeeds { last make_trip returned trip and identical(trip, result) }
+  claim if succeeds and light.check_edges failed _ { result.has_died }
+
+  // It only fails if the light wasn't seen to die.
+  claim if fails {
+    make_trip failed _ and every make_trip returned trip { not trip.has_died }
+  }
+
+  make_trip(cavity, field, settling, is_first) catch reason {
+    trip = make_trip(cavity.lenient(), field, settling, is_first) catch _ { fail reason }
+    if not trip.has_died { fail reason }
+    trip
+  }
+}
+
 // Makes one round trip, and lets the time window follow the light.
-fn advance(cavity: Cavity, field: Field, settling: Settling) -> Progress {
+fn make_trip(cavity: Cavity, field: Field, settling: Settling, is_first: Bool) -> Progress {
   claim if succeeds { Cavity.round_trip.calls.size == 1 }
   claim before Cavity.round_trip(used, start) {
     identical(used, cavity) and identical(start, field)
@@ -270,7 +294,17 @@ fn advance(cavity: Cavity, field: Field, settling: Settling) -> Progress {
       and identical(result.output, Snapshot.of(trip.output, cavity.grid, settling.faintest_pulse))
   }
 
-  claim if succeeds and result.has_died { is_under_one_photon(result.next, cavity.grid) }
+  claim if succeeds and result.has_died { is_under_one_photon(result.next.samples, cavity.grid) }
+
+  claim if light.check_edges failed _ { fails }
+  claim before light.check_edges(_, _, used) { used.is_lenient == cavity.grid.is_lenient }
+  claim if succeeds and is_first {
+    is_allowed(field.samples, cavity.grid)
+      and is_allowed(field.into_spectrum(cavity.grid).samples, cavity.grid)
+  }
+
+  // The starting light gets no grace, though the cavity's first part might dim its edges.
+  if is_first { field.check_both_windows(cavity.grid) }
 
   trip = cavity.round_trip(field)
   output = Snapshot.of(trip.output, cavity.grid, settling.faintest_pulse)
@@ -284,15 +318,13 @@ fn advance(cavity: Cavity, field: Field, settling: Settling) -> Progress {
   Progress { next, output, has_died }
 }
 
-fn photon_pj(wavelength_nm: F64) -> F64 { planck_pj_per_thz * frequency_thz(wavelength_nm) }
-
 // Less than one photon is left, and none of its colors is growing. The total may fall while some
 // grow, as when a filter trims the noise. In light this faint the colors don't affect each other,
 // so one that lost on this trip will lose on every trip.
 fn is_dying_out(before: Field, after: Field, grid: Grid) -> Bool {
-  claim if succeeds and result { is_under_one_photon(after, grid) }
+  claim if succeeds and result { is_under_one_photon(after.samples, grid) }
 
-  is_faint = after.energy_pj(grid) < photon_pj(grid.center_nm)
+  is_faint = after.energy_pj(grid) < grid.photon_pj()
   if not is_faint { return false }
 
   (earlier, later) = ((copy before).into_spectrum(grid), (copy after).into_spectrum(grid))

@@ -3,7 +3,7 @@ import ./cavity { Part }
 import ./fiber { Amplifier, Fiber, StepLimits }
 import ./lasers { quick_laser }
 import ./optics { Absorber, Filter, Tap }
-import ./shapes { gaussian, test_grid }
+import ./shapes { detuned, gaussian, test_grid }
 
 type Decades = Int where 0 <= it <= 20
 type OffsetNm = Int where -30 <= it <= 30
@@ -76,8 +76,10 @@ test "nor does it if the first part would dim the edges" {
 test "carried light at an edge gets none either" {
   laser = design.parse(quick_laser)
   late = gaussian(laser.grid(), 1.0, 1.0, at_ps: 9.0)
-  expect simulate_from(laser, 1.0, 1, late)
-    == Ending { outcome: :invalid(:time_edge, 1), next: none }
+  blue = detuned(gaussian(laser.grid(), 1.0, 1.0), laser.grid(), 12.0)
+  (carried, reason) = each((late, Invalid.time_edge), (blue, Invalid.frequency_edge))
+  expect simulate_from(laser, 1.0, 1, carried)
+    == Ending { outcome: :invalid(reason, 1), next: none }
 }
 
 test "a run leaves light to carry on with, unless it collapsed or was invalid" {
