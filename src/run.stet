@@ -1,5 +1,6 @@
 // Sends light around a cavity until it settles, dies away, reaches an edge or runs out of trips.
 import ./cavity { Cavity }
+import ./complex { Complex }
 import ./design { Design }
 import ./grid { Grid }
 import ./hold { Hold, Settling, has_held_since }
@@ -87,6 +88,14 @@ pub fn Outcome.split(self) -> Split? {
   }
 }
 
+// Some color has more power than it had, and too much to be a rounding error.
+spec fn has_growing_color(earlier: [Complex], later: [Complex]) -> Bool {
+  any at in 0..min(earlier.size, later.size) {
+    later[at].power() > earlier[at].power()
+      and later[at].power() > F64.epsilon() * light.total_power(later)
+  }
+}
+
 // A run from the seed's noise.
 pub fn simulate(design: Design, pump: F64, seed: Int) -> Outcome uses nothing {
   claim identical(result, simulate_from(design, pump, seed, none).outcome)
@@ -125,9 +134,12 @@ pub fn simulate_from(design: Design, pump: F64, seed: Int, carried: Field?) -> E
 
   claim if result.outcome is :valid(finding) { finding.history.size == advance.calls.size }
 
-  // Light is only said to have died away if less than a photon of it is left.
+  // Light is only said to have died away if less than a photon of it is left. `make_trip` claims
+  // that none of its colors was growing.
   claim if result.outcome is :valid(finding) and finding.behavior is :collapsed {
-    last advance returned trip and is_under_one_photon(trip.next.samples, design.grid())
+    last make_trip returned trip
+      and trip.has_died
+      and is_under_one_photon(trip.next.samples, design.grid())
   }
 
   // Light that has neither held nor died gets every trip that it's allowed.
@@ -187,16 +199,22 @@ pub fn simulate_from(design: Design, pump: F64, seed: Int, carried: Field?) -> E
       and identical(trip.output, output)
   }
 
-  // The edges are watched from the starting light on, and at first with no leniency.
-  claim before advance(used, _, _, is_first) {
-    not used.grid.is_lenient and is_first == (advance never called)
+  // The edges are watched from the starting light on. Faint light is only allowed there once a trip
+  // has failed, which a failed check always makes it do.
+  claim before advance(_, _, _, is_first) { is_first == (advance never called) }
+  claim before light.check_edges(_, _, used) {
+    identical(used, if make_trip failed _ { design.grid().lenient() } else { design.grid() })
   }
 
-  // A run is invalid exactly when a trip was. One that fails an edge check has no further trip,
-  // and is invalid or collapsed.
+  // A run has no trip after such a one. It's invalid, unless that trip then passed every check and
+  // the light died on it.
+  claim before advance(_) { not (make_trip failed _) }
   claim (result.outcome is :invalid(_, _)) == (advance failed _)
-  claim before advance(_) { not (light.check_edges failed _) }
-  claim if light.check_edges failed _ { result.outcome.verdict() is "invalid" | "collapsed" }
+  claim if make_trip failed _ or light.check_edges failed _ {
+    result.outcome is :invalid(_, _)
+      or (result.outcome.verdict() == "collapsed" and last make_trip returned _)
+  }
+
   claim never uses light.Spectrum.into_field_unchecked except [
     light.Spectrum.into_field,
     Noise.burst,
@@ -210,6 +228,7 @@ pub fn simulate_from(design: Design, pump: F64, seed: Int, carried: Field?) -> E
     invariant advance.calls.size == Hold.observe.calls.size
     invariant history.size == advance.calls.size and history.size < design.settling.max_trips
     invariant not (Hold.observe returned true) and not (light.check_edges failed _)
+    invariant not (make_trip failed _)
     invariant every at, reading in history { reading.pulses == hold.seen[at].pulses }
 
     progress = advance(cavity, field, design.settling, is_first: history.is_empty()) catch reason {
@@ -266,7 +285,7 @@ fn advance(cavity: Cavity, field: Field, settling: Settling, is_first: Bool) -> 
   }
 
   claim if succeeds { last make_trip returned trip and identical(trip, result) }
-  claim if succeeds and light.check_edges failed _ { result.has_died }
+  claim if succeeds and (make_trip failed _ or light.check_edges failed _) { result.has_died }
 
   // It only fails if the light wasn't seen to die.
   claim if fails {
@@ -294,10 +313,16 @@ fn make_trip(cavity: Cavity, field: Field, settling: Settling, is_first: Bool) -
       and identical(result.output, Snapshot.of(trip.output, cavity.grid, settling.faintest_pulse))
   }
 
-  claim if succeeds and result.has_died { is_under_one_photon(result.next.samples, cavity.grid) }
+  claim if succeeds and result.has_died {
+    is_under_one_photon(result.next.samples, cavity.grid)
+      and not has_growing_color(
+        field.into_spectrum(cavity.grid).samples,
+        result.next.into_spectrum(cavity.grid).samples,
+      )
+  }
 
   claim if light.check_edges failed _ { fails }
-  claim before light.check_edges(_, _, used) { used.is_lenient == cavity.grid.is_lenient }
+  claim before light.check_edges(_, _, used) { identical(used, cavity.grid) }
   claim if succeeds and is_first {
     is_allowed(field.samples, cavity.grid)
       and is_allowed(field.into_spectrum(cavity.grid).samples, cavity.grid)
@@ -322,7 +347,13 @@ fn make_trip(cavity: Cavity, field: Field, settling: Settling, is_first: Bool) -
 // grow, as when a filter trims the noise. In light this faint the colors don't affect each other,
 // so one that lost on this trip will lose on every trip.
 fn is_dying_out(before: Field, after: Field, grid: Grid) -> Bool {
-  claim if succeeds and result { is_under_one_photon(after.samples, grid) }
+  claim if succeeds and result {
+    is_under_one_photon(after.samples, grid)
+      and not has_growing_color(
+        before.into_spectrum(grid).samples,
+        after.into_spectrum(grid).samples,
+      )
+  }
 
   is_faint = after.energy_pj(grid) < grid.photon_pj()
   if not is_faint { return false }
