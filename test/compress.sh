@@ -35,6 +35,19 @@ peak power      182.1 W
 pedestal        0.00% of the energy
 END
 
+# The pedestal is the same, wherever the samples fall.
+for samples in 1024 2048; do
+  sed "s/2048/$samples/" "$examples/normal-dispersion.json" > resampled.json
+  expect_added resampled.json -0.28 <<'END'
+
+After the compressor
+dispersion      -0.28 ps2
+duration        0.2889 ps
+peak power      2770 W
+pedestal        4.78% of the energy
+END
+done
+
 # A soliton has little chirp to undo.
 expect_added "$examples/soliton.json" 0 <<'END'
 
