@@ -1,4 +1,5 @@
-import ./complex { rotation }
+import math { tau }
+import ./complex { Complex, rotation }
 import ./shapes { added, detuned, gaussian, sech, test_grid }
 
 // On the test grid, a Gaussian that's much narrower or wider than these reaches an edge. Even these
@@ -97,4 +98,63 @@ test "the brightest and faintest light that can be computed has the same widths"
   grid = test_grid()
   figures = Snapshot.of(gaussian(grid, each(1e-280, 5e306), 0.8), grid, 0.01).figures(grid)
   expect figures.time_bandwidth_product.is_near(0.4413, 0.0001)
+}
+
+// A Gaussian on the test grid, from 3 to 54 samples wide and within 80 samples of the middle.
+data Lobe { height: u8, width: u8, delay: i8, detuning: i8, phase: u8 }
+type Lobes = List<Lobe> where 1 <= it.size <= 4
+
+fn amplitude_at(lobes: [Lobe], position: F64) -> Complex {
+  var sum = complex.zero
+  for lobe in lobes {
+    offset = position - 256.0 - F64(lobe.delay) * 0.62
+    envelope = (-2.0 * (offset / (3.0 + F64(lobe.width) / 5.0)).powi(2)).exp2()
+    turns = F64(lobe.detuning) / 1280.0 * offset + F64(lobe.phase) / 257.0
+    sum = sum + rotation(tau * turns) * (envelope * (1.0 + F64(lobe.height) / 16.0))
+  }
+
+  sum
+}
+
+// The pedestal of the light itself, from its formula at 64 points to a sample.
+fn true_pedestal(lobes: [Lobe]) -> F64 {
+  powers = List.filled_by(512 * 64, at => amplitude_at(lobes, F64(at) / 64.0).power())
+  top = powers.find_max_by(power => power) else panic("there are points")
+  (early, late) = (powers[top] - powers[top - 1], powers[top] - powers[top + 1])
+  half = (powers[top] + (early - late).powi(2) / (8.0 * (early + late))) / 2.0
+  first = powers.find_where(power => power >= half) else panic("there's a peak")
+  last = powers.find_last_where(power => power >= half) else panic("there's a peak")
+  start = F64(first) - (powers[first] - half) / (powers[first] - powers[first - 1])
+  end = F64(last) + (powers[last] - half) / (powers[last] - powers[last + 1])
+
+  var outside = 0.0
+  for at, power in powers {
+    beyond = (F64(at) - (start + end) / 2.0).abs() - 2.0 * (end - start)
+    outside += power * (beyond + 0.5).clamp(0.0, 1.0)
+  }
+
+  outside / powers.sum()
+}
+
+fn expect_true_pedestal(lobes: [Lobe]) {
+  field = Field { samples: List.filled_by(512, at => amplitude_at(lobes, F64(at))) }
+  figures = Snapshot.of(field, test_grid(), 0.01).figures(test_grid())
+  expect figures.pedestal_share.is_near(true_pedestal(lobes), 1e-5)
+    and figures.pedestal_share >= 0.0
+}
+
+test "any light's pedestal is right to 0.001 of a percentage point" (lobes: Lobes) {
+  expect_true_pedestal(lobes)
+}
+
+test "so is that of a narrow spike on a broad shoulder, wherever the samples fall" (
+  height: u8,
+  delay: i8,
+  detuning: i8,
+  phase: u8,
+) {
+  // The shoulder has about a third of the peak power.
+  shoulder = Lobe { height: 200, width: 255, delay: 0, detuning: 0, phase: 0 }
+  spike = Lobe { height: 100 + height / 4, width: 0, delay: delay / 8, detuning, phase: phase / 16 }
+  expect_true_pedestal([shoulder, spike, Lobe { ..shoulder, delay: -120, height: 180 }])
 }
