@@ -60,6 +60,8 @@ without the option.
 - A width runs between the outermost half-maximum points, and a spectrum's center is midway.
 - The figures follow the light between its samples. The plots, the peaks listed above them and the
   JSON traces are the samples themselves, so their peak may be a little lower.
+- A pedestal finds the pulse's half-maximum points for itself, more exactly than the printed duration
+  does. The two can differ if the pulse has features only a few samples wide.
 - A step's length is chosen from the peak power in the step before, so light that's growing or
   narrowing can pass `max_phase_rad`. In the examples it does by up to 15%.
 - An amplifier's band is centered on the cavity's wavelength.
@@ -80,4 +82,4 @@ without the option.
   frequency sample to the highest, so the window's last spacing at the blue end doesn't count.
 - A cavity file is refused if it has an unknown field, if its frequency window reaches zero, or if
   `samples` is outside 64 to 16,777,216. The most take about 2.2 GB for each run in progress,
-  2.4 GB in a ramp, and 4 GB with `run --json`.
+  2.4 GB in a ramp or with `--compress`, and 4 GB with `run --json`.

@@ -96,6 +96,13 @@ pub fn Field.spectrum_power_between(self, position: F64) -> F64 {
   (sum * (1.0 / F64(@samples.size).sqrt())).power()
 }
 
+// The same light, read half a sample later. It's only for measuring, so its edges aren't checked.
+pub fn Field.halfway_between(self, grid: Grid) -> Field {
+  (copy self).into_spectrum_unchecked(grid)
+    .moved(grid.sample_ps() / 2.0, grid)
+    .into_field_unchecked(grid)
+}
+
 // Multiplies the energy by `ratio`.
 pub fn Field.scaled(self, ratio: F64) -> Field {
   Field { samples: @samples.map(sample => sample * ratio.sqrt()) }
@@ -108,12 +115,16 @@ pub fn Field.into_spectrum(take self, grid: Grid) -> Spectrum {
   }
 
   @check(grid)
+  spectrum = @into_spectrum_unchecked(grid)
+  spectrum.check(grid)
+  spectrum
+}
+
+fn Field.into_spectrum_unchecked(take self, grid: Grid) -> Spectrum {
   var samples = take @samples
   scale_alternating(edit samples)
   grid.plan.transform(edit samples)
-  spectrum = Spectrum { samples }
-  spectrum.check(grid)
-  spectrum
+  Spectrum { samples }
 }
 
 pub fn Spectrum.into_field(take self, grid: Grid) -> Field {
@@ -127,7 +138,7 @@ pub fn Spectrum.into_field(take self, grid: Grid) -> Field {
   field
 }
 
-// This is only for shaping noise, before it enters the cavity.
+// This is only for shaping noise, before it enters the cavity, and for measuring.
 pub fn Spectrum.into_field_unchecked(take self, grid: Grid) -> Field {
   var samples = take @samples
   conjugate(edit samples)
@@ -170,14 +181,18 @@ pub fn Field.centered(take self, grid: Grid) -> Field {
   var field = self
   while remaining_ps != 0.0 {
     move_ps = remaining_ps.clamp(-grid.edge_ps(), grid.edge_ps())
-    var spectrum = field.into_spectrum(grid)
-    for at, edit sample in spectrum.samples {
-      sample = sample * rotation(-tau * grid.offset_thz(at) * move_ps)
-    }
-
-    field = spectrum.into_field(grid)
+    field = field.into_spectrum(grid).moved(move_ps, grid).into_field(grid)
     remaining_ps -= move_ps
   }
 
   field
+}
+
+// The same light, in a time window that starts `later_ps` later.
+fn Spectrum.moved(take self, later_ps: F64, grid: Grid) -> Spectrum {
+  for at, edit sample in @samples {
+    sample = sample * rotation(-tau * grid.offset_thz(at) * later_ps)
+  }
+
+  self
 }

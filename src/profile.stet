@@ -139,14 +139,65 @@ pub fn measure_hump(powers: [F64], power_between: fn(F64) -> F64) -> Hump {
   }
 }
 
-// The share of the energy that lies more than two widths from the middle of the pulse.
-pub fn pedestal_share(powers: [F64], half_power: Span) -> F64 {
-  var outside = 0.0
-  for at, power in powers {
-    if (F64(at) - half_power.middle()).abs() > 2.0 * half_power.width() { outside += power }
+// A hump's half-power points, to within about a millionth of the spacing of `points`. A pedestal
+// needs them more exactly than `measure_hump` gives them.
+pub fn exact_half_power(points: [F64], power_at: fn(F64) -> F64) -> Span {
+  // A top that's higher by less than this makes no difference, and may be only rounding error.
+  var highest = peak(points) * (1.0 + 1e-9)
+  for top in hidden_tops(points, highest, power_at) { highest = max(highest, top.power) }
+
+  half = highest / 2.0
+  var first = F64(points.find_where(power => power >= half) else panic("a point is near the peak"))
+  var last =
+    F64(points.find_last_where(power => power >= half) else panic("a point is near the peak"))
+  for top in hidden_tops(points, half, power_at) {
+    (first, last) = (min(first, top.position), max(last, top.position))
   }
 
-  outside / math.sum(powers)
+  Span {
+    start: crossing(first, first.ceil() - 1.0, half, power_at),
+    end: crossing(last, last.floor() + 1.0, half, power_at),
+  }
+}
+
+data Top { position: F64, power: F64 }
+
+// The tops that rise above a level between two points that are below it.
+fn hidden_tops(points: [F64], level: F64, power_at: fn(F64) -> F64) -> List<Top> {
+  var tops = List<Top>()
+  for at in 1..points.size - 1 {
+    // A parabola's top would be above its highest point by at most an eighth of these two drops.
+    (early, late) = (points[at] - points[at - 1], points[at] - points[at + 1])
+    if early >= 0.0 and late >= 0.0 and points[at] < level < points[at] + early + late {
+      top = climb(Top { position: F64(at), power: points[at] }, power_at)
+      if top.power > level { tops.push(top) }
+    }
+  }
+
+  tops
+}
+
+// Finds a top that's less than one point away.
+fn climb(take top: Top, power_at: fn(F64) -> F64) -> Top {
+  for halvings in 1..=12 {
+    step = F64(0.5).powi(halvings)
+    for position in [top.position - step, top.position + step] {
+      power = power_at(position)
+      if power > top.power { top = Top { position, power } }
+    }
+  }
+
+  top
+}
+
+// Where the curve passes a level, between a position that reaches it and one that doesn't.
+fn crossing(take above: F64, take below: F64, level: F64, power_at: fn(F64) -> F64) -> F64 {
+  for _ in 0..20 {
+    middle = (above + below) / 2.0
+    if power_at(middle) >= level { above = middle } else { below = middle }
+  }
+
+  (above + below) / 2.0
 }
 
 // How much one sample's share of the energy differs between two profiles.

@@ -56,10 +56,16 @@ test "a width is measured between the outermost crossings" {
   expect span_above([8.0, 8.0], 0.5) == Span { start: 0.0, end: 1.0 }
 }
 
-test "a pedestal is the energy far from the pulse" {
-  pulse = Span { start: 2.5, end: 3.5 }
-  expect pedestal_share([1.0, 0.0, 0.0, 8.0, 0.0, 0.0, 1.0], pulse) == 0.2
-  expect pedestal_share([0.0, 1.0, 0.0, 8.0, 0.0, 1.0, 0.0], pulse) == 0.0
+// Parabolas that peak at 8 on position 2.3, and at `lobe` on position 7.5.
+fn two_humps(position: F64, lobe: F64) -> F64 {
+  max(8.0 - (position - 2.3).powi(2), lobe - (position - 7.5).powi(2))
+}
+
+test "the exact half-power points take in a lobe that only passes half between two points" {
+  (lobe, end) = each((3.99, 4.3), (4.01, 7.6))
+  points = List.filled_by(10, at => two_humps(F64(at), lobe))
+  span = exact_half_power(points, position => two_humps(position, lobe))
+  expect span.start.is_near(0.3, 1e-6) and span.end.is_near(end, 1e-6)
 }
 
 test "a shape doesn't depend on its energy" {

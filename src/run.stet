@@ -215,6 +215,7 @@ pub fn simulate_from(design: Design, pump: F64, seed: Int, carried: Field?) -> E
       or (result.outcome.verdict() == "collapsed" and last make_trip returned _)
   }
 
+  claim never uses light.Field.into_spectrum_unchecked except [light.Field.into_spectrum]
   claim never uses light.Spectrum.into_field_unchecked except [
     light.Spectrum.into_field,
     Noise.burst,

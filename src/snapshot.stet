@@ -3,6 +3,7 @@ import json { Json }
 import math
 import ./grid { Grid, nm_per_thz }
 import ./light { Field, Invalid }
+import ./pedestal
 import ./profile
 
 pub data Snapshot {
@@ -86,7 +87,7 @@ pub fn Snapshot.figures(self, grid: Grid) -> Figures {
     duration_ps,
     energy_pj: @energy_pj,
     peak_w: pulse.peak,
-    pedestal_share: profile.pedestal_share(@powers_w, pulse.half_power),
+    pedestal_share: pedestal.share(@field, grid),
     center_nm,
     bandwidth_nm: bandwidth_thz * nm_per_thz(center_nm),
     bandwidth_thz,

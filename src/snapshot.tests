@@ -1,5 +1,6 @@
 import math { tau }
 import ./complex { Complex, rotation }
+import ./fourier { Plan }
 import ./shapes { added, detuned, gaussian, sech, test_grid }
 
 // On the test grid, a Gaussian that's much narrower or wider than these reaches an edge. Even these
@@ -27,7 +28,7 @@ test "so has a soliton" {
   expect figures.duration_ps.is_near(0.8814, 0.002)
   expect figures.energy_pj.is_near(40.0, 1e-9)
   expect figures.time_bandwidth_product.is_near(0.3148, 0.001)
-  expect figures.pedestal_share.is_near(0.0017, 0.0002)
+  expect figures.pedestal_share.is_near(1.0 - (4.0 * F64(1).asinh()).tanh(), 1e-8)
 }
 
 test "a second pulse is counted unless it's fainter than the designer cares about" {
@@ -94,10 +95,16 @@ test "a Gaussian's figures are right to 0.5%, however few samples wide it or its
   expect figures.center_nm.is_near(grid.wavelength_nm(offset_thz), 0.005 * figures.bandwidth_nm)
 }
 
-test "the brightest and faintest light that can be computed has the same widths" {
+test "the brightest and faintest light that can be computed has the same widths and pedestal" {
   grid = test_grid()
   figures = Snapshot.of(gaussian(grid, each(1e-280, 5e306), 0.8), grid, 0.01).figures(grid)
   expect figures.time_bandwidth_product.is_near(0.4413, 0.0001)
+  expect figures.pedestal_share.is_near(2.4816e-6, 1e-9)
+}
+
+test "a pulse whose four durations fill the window has no pedestal" {
+  grid = test_grid()
+  expect Snapshot.of(gaussian(grid, 1.0, 8.1), grid, 0.01).figures(grid).pedestal_share == 0.0
 }
 
 // A Gaussian on the test grid, from 3 to 54 samples wide and within 80 samples of the middle.
@@ -116,9 +123,16 @@ fn amplitude_at(lobes: [Lobe], position: F64) -> Complex {
   sum
 }
 
-// The pedestal of the light itself, from its formula at 64 points to a sample.
-fn true_pedestal(lobes: [Lobe]) -> F64 {
-  powers = List.filled_by(512 * 64, at => amplitude_at(lobes, F64(at) / 64.0).power())
+// The power at 64 points to a sample, by padding the spectrum with darkness.
+fn magnified(field: Field) -> List<F64> {
+  colors = (copy field).into_spectrum(test_grid()).samples.map(color => color.conjugate())
+  var padded = colors + List.filled(512 * 63, complex.zero)
+  Plan.new(512 * 64).transform(edit padded)
+  padded.map(point => point.power())
+}
+
+fn true_pedestal(field: Field) -> F64 {
+  powers = magnified(field)
   top = powers.find_max_by(power => power) else panic("there are points")
   (early, late) = (powers[top] - powers[top - 1], powers[top] - powers[top + 1])
   half = (powers[top] + (early - late).powi(2) / (8.0 * (early + late))) / 2.0
@@ -139,7 +153,7 @@ fn true_pedestal(lobes: [Lobe]) -> F64 {
 fn expect_true_pedestal(lobes: [Lobe]) {
   field = Field { samples: List.filled_by(512, at => amplitude_at(lobes, F64(at))) }
   figures = Snapshot.of(field, test_grid(), 0.01).figures(test_grid())
-  expect figures.pedestal_share.is_near(true_pedestal(lobes), 1e-5)
+  expect figures.pedestal_share.is_near(true_pedestal(field), 1e-5)
     and figures.pedestal_share >= 0.0
 }
 

@@ -23,7 +23,7 @@ After the compressor
 dispersion      -0.25 ps2
 duration        0.3001 ps
 peak power      3022 W
-pedestal        6.95% of the energy
+pedestal        6.96% of the energy
 END
 
 expect_added "$examples/normal-dispersion.json" 0.1 <<'END'
@@ -55,7 +55,7 @@ After the compressor
 dispersion      0 ps2
 duration        0.342 ps
 peak power      82.22 W
-pedestal        1.49% of the energy
+pedestal        1.48% of the energy
 END
 
 expect_added "$examples/soliton.json" -0.02 --pump 0.8 --seed 2 <<'END'
@@ -64,7 +64,7 @@ After the compressor
 dispersion      -0.02 ps2
 duration        0.4753 ps
 peak power      47.68 W
-pedestal        0.45% of the energy
+pedestal        0.46% of the energy
 END
 
 # This pulse is lopsided and off the cavity's wavelength, so it drifts in the compressor.
@@ -91,7 +91,7 @@ After the compressor
 dispersion      -0.3 ps2
 duration        0.8838 ps
 peak power      26.82 W
-pedestal        0.65% of the energy
+pedestal        0.68% of the energy
 END
 
 # Two pulses, and light that has died, aren't compressed.

@@ -95,7 +95,7 @@ END
 
 # The stable member of a limit may have started from noise.
 expect_ramp breather 2000 --from 0.7 --to 0.5 --points 2 --refine 1 --json <<'END'
-{"steps":[{"way":"down","start":"noise","pump":0.7,"seed":1,"verdict":"stable","trips":281,"figures":{"duration_ps":0.45723072800292863,"energy_pj":46.2134761286811,"peak_w":93.22681950873435,"pedestal_share":0.0010389764487814665,"center_nm":1550,"bandwidth_nm":6.832948569111204,"bandwidth_thz":0.8526395200505434,"time_bandwidth_product":0.38985298847677763}},{"way":"down","start":"carried","pump":0.5,"seed":1,"verdict":"collapsed","trips":32},{"way":"up","start":"noise","pump":0.7,"seed":1,"verdict":"stable","trips":281,"figures":{"duration_ps":0.45723072800292863,"energy_pj":46.2134761286811,"peak_w":93.22681950873435,"pedestal_share":0.0010389764487814665,"center_nm":1550,"bandwidth_nm":6.832948569111204,"bandwidth_thz":0.8526395200505434,"time_bandwidth_product":0.38985298847677763}}],"limits":[{"stable":{"way":"down","start":"noise","pump":0.7,"seed":1,"verdict":"stable","trips":281,"figures":{"duration_ps":0.45723072800292863,"energy_pj":46.2134761286811,"peak_w":93.22681950873435,"pedestal_share":0.0010389764487814665,"center_nm":1550,"bandwidth_nm":6.832948569111204,"bandwidth_thz":0.8526395200505434,"time_bandwidth_product":0.38985298847677763}},"next":{"way":"down","start":"carried","pump":0.6,"seed":1,"verdict":"collapsed","trips":78}}]}
+{"steps":[{"way":"down","start":"noise","pump":0.7,"seed":1,"verdict":"stable","trips":281,"figures":{"duration_ps":0.45723072800292863,"energy_pj":46.2134761286811,"peak_w":93.22681950873435,"pedestal_share":0.0010734926056743515,"center_nm":1550,"bandwidth_nm":6.832948569111204,"bandwidth_thz":0.8526395200505434,"time_bandwidth_product":0.38985298847677763}},{"way":"down","start":"carried","pump":0.5,"seed":1,"verdict":"collapsed","trips":32},{"way":"up","start":"noise","pump":0.7,"seed":1,"verdict":"stable","trips":281,"figures":{"duration_ps":0.45723072800292863,"energy_pj":46.2134761286811,"peak_w":93.22681950873435,"pedestal_share":0.0010734926056743515,"center_nm":1550,"bandwidth_nm":6.832948569111204,"bandwidth_thz":0.8526395200505434,"time_bandwidth_product":0.38985298847677763}}],"limits":[{"stable":{"way":"down","start":"noise","pump":0.7,"seed":1,"verdict":"stable","trips":281,"figures":{"duration_ps":0.45723072800292863,"energy_pj":46.2134761286811,"peak_w":93.22681950873435,"pedestal_share":0.0010734926056743515,"center_nm":1550,"bandwidth_nm":6.832948569111204,"bandwidth_thz":0.8526395200505434,"time_bandwidth_product":0.38985298847677763}},"next":{"way":"down","start":"carried","pump":0.6,"seed":1,"verdict":"collapsed","trips":78}}]}
 END
 
 # With no stable step, there's nothing to refine.

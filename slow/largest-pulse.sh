@@ -1,5 +1,6 @@
 #!/bin/sh
-# Sends a stable pulse on the largest grid through the compressor.
+# Sends a stable pulse on the largest grid through the compressor. It takes over a minute, so the
+# gate doesn't run it. Run it by hand in an empty folder, with the built program's path in PROGRAM.
 set -eu
 
 # A burst of noise this brief is one pulse, and it holds in a cavity that only dims it.
