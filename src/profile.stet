@@ -112,7 +112,14 @@ fn reach(inside: F64, outside: F64?, level: F64) -> F64 {
   if outside is some(lower) { (inside - level) / (inside - lower) } else { 0.0 }
 }
 
-pub data Hump { peak: F64, half_power: Span }
+// It was measured from `points`, which start at sample `first`.
+pub type Hump {
+  pub readonly peak: F64,
+  pub readonly half_power: Span,
+  points: List<F64>,
+  first: Int,
+  per_sample: Int,
+}
 
 // A valid run's pulse or spectrum may be under two samples wide, and straight lines between those
 // would misjudge it by a quarter. So `power_between` fills in the curve where it's bright.
@@ -136,7 +143,26 @@ pub fn measure_hump(powers: [F64], power_between: fn(F64) -> F64) -> Hump {
       start: F64(first) + span.start / F64(per_sample),
       end: F64(first) + span.end / F64(per_sample),
     },
+    points,
+    first,
+    per_sample,
   }
+}
+
+// Whether the curve falls below half of its peak between its outermost half-power points.
+pub fn Hump.has_separate_peaks(self, power_between: fn(F64) -> F64) -> Bool {
+  half = @peak / 2.0
+  start = @points.find_where(power => power >= half) else panic("the peak reaches half")
+  end = @points.find_last_where(power => power >= half) else panic("the peak reaches half")
+  inside = @points[start..end + 1]
+  if inside.any(power => power < half) { return true }
+
+  // A dip between two points is a top of the upside-down curve.
+  dips = hidden_tops(inside.map(power => -power), -half, position => {
+    -power_between(F64(@first) + (F64(start) + position) / F64(@per_sample))
+  })
+
+  not dips.is_empty()
 }
 
 // A hump's half-power points, to within about a millionth of the spacing of `points`. A pedestal

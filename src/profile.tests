@@ -68,6 +68,18 @@ test "the exact half-power points take in a lobe that only passes half between t
   expect span.start.is_near(0.3, 1e-6) and span.end.is_near(end, 1e-6)
 }
 
+// A plateau at 8, from 100 to 500, with a notch that falls to `floor` midway between two samples.
+fn notched(position: F64, floor: F64) -> F64 {
+  if 100.0 <= position <= 500.0 { min(8.0, floor + (position - 200.5).powi(2)) } else { 0.0 }
+}
+
+test "peaks are separate if the curve falls below half, even if only between two samples" {
+  (floor, is_separate) = each((0.0, true), (3.99, true), (4.01, false), (8.0, false))
+  hump = measure_hump(List.filled_by(600, at => notched(F64(at), floor)), at => notched(at, floor))
+  expect hump.half_power == Span { start: 99.5, end: 500.5 }
+  expect hump.has_separate_peaks(at => notched(at, floor)) == is_separate
+}
+
 test "a shape doesn't depend on its energy" {
   expect shape_change([1.0, 3.0], [2.0, 6.0]) == 0.0
   expect shape_change([1.0, 3.0], [2.0, 2.0]) == 0.25

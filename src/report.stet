@@ -90,6 +90,7 @@ fn explain(behavior: Behavior, hold_trips: Int) -> Text {
 }
 
 fn data_sheet(figures: Figures) -> Text {
+  bandwidth = "{figure(figures.bandwidth_nm)} nm ({figure(figures.bandwidth_thz)} THz)"
   """
 
     duration        {figure(figures.duration_ps)} ps
@@ -97,9 +98,13 @@ fn data_sheet(figures: Figures) -> Text {
     peak power      {figure(figures.peak_w)} W
     pedestal        {percent(figures.pedestal_share)} of the energy
     center          {figures.center_nm.to_fixed(2)} nm
-    bandwidth       {figure(figures.bandwidth_nm)} nm ({figure(figures.bandwidth_thz)} THz)
+    bandwidth       {bandwidth}{bandwidth_warning(figures)}
     time-bandwidth  {figure(figures.time_bandwidth_product)}
     """
+}
+
+fn bandwidth_warning(figures: Figures) -> Str {
+  if figures.separate_peaks { " across separate peaks" } else { "" }
 }
 
 fn compressed_sheet(pulse: Compressed) -> Text {
@@ -161,6 +166,7 @@ fn details(summary: Summary) -> Text {
 fn verdict_details(summary: Summary) -> Text {
   if summary.figures is some(pulse) {
     "{figure(pulse.duration_ps)} ps, {figure(pulse.energy_pj)} pJ, {figure(pulse.bandwidth_nm)} nm"
+      + bandwidth_warning(pulse)
   } else if summary.pulses is some(pulses) {
     "{range(pulses.fewest, pulses.most)} pulses, {if pulses.has_held { "steady" } else { "changing" }}"
   } else if summary.breathing is some(found) {

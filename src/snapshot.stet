@@ -69,17 +69,16 @@ pub data Figures {
   bandwidth_nm: F64,
   bandwidth_thz: F64,
   time_bandwidth_product: F64,
+  separate_peaks: Bool = false,  // The spectrum falls below half maximum within the bandwidth.
 }
 
-pub Figures is Json
+pub Figures is Json { omits_defaults = true }
 
 pub fn Snapshot.figures(self, grid: Grid) -> Figures {
   pulse = profile.measure_hump(@powers_w, at => @field.power_between(at))
   duration_ps = pulse.half_power.width() * grid.sample_ps()
 
-  density = grid.sample_ps() / grid.sample_thz()
-  spectrum =
-    profile.measure_hump(@spectrum_pj_per_thz, at => @field.spectrum_power_between(at) * density)
+  spectrum = profile.measure_hump(@spectrum_pj_per_thz, at => @spectrum_between(at, grid))
   band = spectrum.half_power
   bandwidth_thz = band.width() * grid.sample_thz()
   center_nm = grid.wavelength_nm(grid.offset_thz(0) + band.middle() * grid.sample_thz())
@@ -92,5 +91,10 @@ pub fn Snapshot.figures(self, grid: Grid) -> Figures {
     bandwidth_nm: bandwidth_thz * nm_per_thz(center_nm),
     bandwidth_thz,
     time_bandwidth_product: duration_ps * bandwidth_thz,
+    separate_peaks: spectrum.has_separate_peaks(at => @spectrum_between(at, grid)),
   }
+}
+
+fn Snapshot.spectrum_between(self, position: F64, grid: Grid) -> F64 {
+  @field.spectrum_power_between(position) * (grid.sample_ps() / grid.sample_thz())
 }

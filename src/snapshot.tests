@@ -104,7 +104,8 @@ test "the brightest and faintest light that can be computed has the same widths 
 
 test "a pulse whose four durations fill the window has no pedestal" {
   grid = test_grid()
-  expect Snapshot.of(gaussian(grid, 1.0, 8.1), grid, 0.01).figures(grid).pedestal_share == 0.0
+  figures = Snapshot.of(gaussian(grid, 1.0, 8.1), grid, 0.01).figures(grid)
+  expect figures.pedestal_share == 0.0 and json.encode(figures).contains(`"pedestal_share":0,`)
 }
 
 // A Gaussian on the test grid, from 3 to 54 samples wide and within 80 samples of the middle.
