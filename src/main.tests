@@ -278,8 +278,8 @@ test "light that reaches an edge in the compressor invalidates the run" with sce
       exit_code: 1,
       stdout: """
         invalid on round trip 57
-        Light reached the edge of the time window. Raise window_ps and samples together.
-        If light fills any window, the cavity isn't forming a pulse.
+        The pulse was stable at the tap, but the run became invalid in the compressor.
+        Check that the GDD is in ps2, or raise window_ps and samples together.
 
         """,
       stderr,
@@ -288,7 +288,10 @@ test "light that reaches an edge in the compressor invalidates the run" with sce
     for (gdd, reason) in [("-5", "time_edge"), ("1e308", "overflow")] {
       expect run_command("run laser.json --json --compress {gdd}") == CommandResult {
         exit_code: 1,
-        stdout: `{"pump":1,"seed":1,"verdict":"invalid","trips":57,"reason":"` + reason + "\"}\n",
+        stdout: `{"pump":1,"seed":1,"verdict":"invalid","trips":57,"reason":"`
+          + reason
+          + `","in_compressor":true}`
+          + "\n",
         stderr,
       }
     }

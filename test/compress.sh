@@ -97,3 +97,24 @@ END
 # Two pulses, and light that has died, aren't compressed.
 expect_added "$examples/soliton.json" -0.02 --pump 1.5 < /dev/null
 expect_added "$examples/soliton.json" -0.02 --pump 0 < /dev/null
+
+# A GDD in fs2, or one that's only a little too large, isn't the cavity's fault.
+expect_invalid() {
+  code=0
+  "$PROGRAM" run "$examples/normal-dispersion.json" --compress "$@" > out 2> err || code=$?
+  diff -u - out
+  test "$code" -eq 1
+  grep -q compressor err
+}
+
+for gdd in -250000 1e15; do
+  expect_invalid "$gdd" <<'END'
+invalid on round trip 160
+The pulse was stable at the tap, but the run became invalid in the compressor.
+Check that the GDD is in ps2, or raise window_ps and samples together.
+END
+done
+
+expect_invalid 3 --json <<'END'
+{"pump":1,"seed":1,"verdict":"invalid","trips":160,"reason":"time_edge","in_compressor":true}
+END
