@@ -298,6 +298,32 @@ test "light that reaches an edge in the compressor invalidates the run" with sce
   })
 }
 
+type Decades = Int where 1 <= it <= 308
+
+test "an invalid run blames the compressor exactly when it would be stable without one" (
+  decades: Decades,
+  is_negative: Bool,
+) with scenarios {
+  // The cavity is stable at the first pump, and reaches an edge of either window at the others.
+  (pump, is_stable) = each(("1", true), ("0.75", false), ("10", false))
+  arguments =
+    "run laser.json --pump {pump} --compress {if is_negative { "-" } else { "" }}1e{decades}"
+  with_tool(() => {
+    (text, record) = (run_command(arguments), run_command("{arguments} --json"))
+    expect text.exit_code == 1 and record.exit_code == 1
+    if is_stable {
+      expect text.stdout.lines()[1..] == [
+        "The pulse was stable at the tap, but the run became invalid in the compressor.",
+        "Check that the GDD is in ps2, or raise window_ps and samples together.",
+      ]
+
+      expect record.stdout.ends_with(`","in_compressor":true}` + "\n")
+    } else {
+      expect not text.stdout.contains("compressor") and not record.stdout.contains("compressor")
+    }
+  })
+}
+
 test "only a run takes a compressor, and only a finite one" with scenarios {
   (command, gdd) = each(
     ("run", "nan"),
