@@ -1,14 +1,9 @@
 # Notes
 
-## Open questions
+## Open question
 Does "light of under one photon at an edge" mean all of the light, or just the part that's in the
 edge? For now it's all of it, which excuses less. So 100 photons with a thousandth of them at an edge
 make the run invalid, even if it would collapse on that trip.
-
-Should a pulse that's stable at the tap keep its figures if `--compress` spreads it to the edge of the
-time window? The ticket keeps the tap's figures and gives every stable pulse compressed ones, but
-rule 4 allows none. Rule 4 wins for now, so that run is invalid, though it's stable in a map or
-without the option.
 
 ## Rules that must always hold
 1. Each round trip visits every part exactly once, in the order that I listed them.
@@ -76,8 +71,8 @@ without the option.
 - In a ramp's stable stretches, the step at `--to` counts for both ways, and tries don't count.
 - The compressor gets the judged output, which is already centered, and is watched as a fiber is. So
   a pulse off the cavity's wavelength can drift to an edge in it, and a vast GDD is an `overflow`.
-- A run that the compressor invalidates is reported as any invalid run is, on its last trip. A line
-  on standard error says that it happened in the compressor.
+- A run that the compressor invalidates is reported on its last trip. A line on standard error says
+  that it happened in the compressor, with or without `--json`.
 - A filter's width in THz is taken at its own center. Its band must reach the span from the lowest
   frequency sample to the highest, so the window's last spacing at the blue end doesn't count.
 - A cavity file is refused if it has an unknown field, if its frequency window reaches zero, or if

@@ -86,7 +86,7 @@ fn run_once(laser: Design, options: RunOptions) -> u8 {
   claim if succeeds {
     run.simulate.calls.size == 1
       and (result == 1)
-        == (run.simulate(laser, options.pump, options.seed) is :invalid(_, _)
+        == (run.simulate(laser, options.pump, options.seed) is :invalid(_, _, _)
           or compressor.compress failed _)
   }
 
@@ -106,10 +106,11 @@ fn run_once(laser: Design, options: RunOptions) -> u8 {
     (compressor.compress never called) == (options.compress is none)
   }
 
-  // Either report gets the run as it ended and what the compressor measured, or else no figures.
+  // Either report gets the run as it ended and what the compressor measured. If that failed, it
+  // gets no figures, and the compressor is named.
   claim before report.of_run(_, shown, pulse) {
     if compressor.compress failed _ {
-      shown is :invalid(_, _) and pulse is none
+      shown is :invalid(_, _, :compressor) and pulse is none
     } else {
       last run.simulate returned found
         and identical(shown, found)
@@ -120,7 +121,7 @@ fn run_once(laser: Design, options: RunOptions) -> u8 {
 
   claim before export.of_run(shown, _, _, _, pulse) {
     if compressor.compress failed _ {
-      shown is :invalid(_, _) and pulse is none
+      shown is :invalid(_, _, :compressor) and pulse is none
     } else {
       last run.simulate returned found
         and identical(shown, found)
@@ -133,7 +134,7 @@ fn run_once(laser: Design, options: RunOptions) -> u8 {
   if options.compress is some(gdd_ps2) {
     compressed = compressor.compress(outcome, laser, gdd_ps2) catch reason {
       Log.line("roundtrip: the run became invalid in the compressor, and not in the cavity")
-      outcome = :invalid(reason, outcome.trips())
+      outcome = :invalid(reason, outcome.trips(), :compressor)
       none
     }
   }
@@ -144,7 +145,7 @@ fn run_once(laser: Design, options: RunOptions) -> u8 {
     print(report.of_run(laser, outcome, compressed))
   }
 
-  if outcome is :invalid(_, _) { invalid_run_code } else { 0 }
+  if outcome is :invalid(_, _, _) { invalid_run_code } else { 0 }
 }
 
 fn map_pumps(laser: Design, options: MapOptions) -> u8 {

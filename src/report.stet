@@ -7,7 +7,7 @@ import ./light { Invalid }
 import ./plot
 import ./profile
 import ./ramp { Ramp, Step }
-import ./run { Behavior, Outcome }
+import ./run { Behavior, Outcome, Place }
 import ./snapshot { Figures, Snapshot }
 import ./summary { Summary }
 import ./sweep { Level }
@@ -16,7 +16,7 @@ pub fn of_run(design: Design, outcome: Outcome, compressed: Compressed? = none) 
   grid = design.grid()
   var lines: List<Text> = ["{outcome.verdict()} on round trip {outcome.trips()}"]
   match outcome {
-    :invalid(reason, _) => lines.push(advice(reason))
+    :invalid(reason, _, place) => lines.push(advice(place, reason))
     :valid(finding) => lines.push(explain(finding.behavior, design.settling.hold_trips))
   }
 
@@ -63,13 +63,17 @@ fn list_peaks(peaks_w: [F64]) -> Text {
 expect list_peaks([4.5, 423.44]) == "peaking at 4.5, 423.4 W"
 expect list_peaks([1.0, 2.0, 9.0, 1.0, 2.0, 3.0]) == "with 6 peaks of up to 9 W"
 
-table advice(reason: Invalid) -> Str {
-  :time_edge      => """
+table advice(place: Place, reason: Invalid) -> Str {
+  :compressor | _               => """
+    The pulse was stable at the tap, but the run became invalid in the compressor.
+    Check that the GDD is in ps2, or raise window_ps and samples together.
+    """
+  :cavity     | :time_edge      => """
     Light reached the edge of the time window. Raise window_ps and samples together.
     If light fills any window, the cavity isn't forming a pulse.
     """
-  :frequency_edge => "Light reached the edge of the frequency window. Raise samples."
-  :overflow       => "The numbers left the range that can be computed. Check the units in the cavity file."
+  :cavity     | :frequency_edge => "Light reached the edge of the frequency window. Raise samples."
+  :cavity     | :overflow       => "The numbers left the range that can be computed. Check the units in the cavity file."
 }
 
 fn explain(behavior: Behavior, hold_trips: Int) -> Text {

@@ -130,7 +130,7 @@ test "an invalid run says what to change" {
     (Invalid.frequency_edge, "Raise samples"),
     (Invalid.overflow, "Check the units"),
   )
-  expect of_run(design.parse(quick_laser), :invalid(reason, 9)).contains(remedy)
+  expect of_run(design.parse(quick_laser), :invalid(reason, 9, :cavity)).contains(remedy)
 }
 
 test "a map tells steady pulses from changing ones, and says if no pump was stable" {

@@ -20,13 +20,16 @@ pub type Behavior =
 // `output` is the last trip's, and `history` has a reading for each trip.
 pub data Finding { behavior: Behavior, output: Snapshot, history: List<Reading> }
 
+// Where a run became invalid.
+pub type Place = cavity | compressor
+
 // An invalid run holds no light, so nothing can be reported from it.
-pub type Outcome = valid(Finding) | invalid(reason: Invalid, trip: Int)
+pub type Outcome = valid(Finding) | invalid(reason: Invalid, trip: Int, place: Place)
 
 pub fn Outcome.trips(self) -> Int {
   match self {
     :valid(finding) => finding.history.size
-    :invalid(_, trip) => trip
+    :invalid(_, trip, _) => trip
   }
 }
 
@@ -38,7 +41,7 @@ pub fn Outcome.verdict(self) -> Str {
   claim (result == "multiple")
     == (self is :valid(found) and found.behavior is :multiple(_, most, _) and most != 2)
   claim (result == "collapsed") == (self is :valid(found) and found.behavior is :collapsed)
-  claim (result == "invalid") == (self is :invalid(_, _))
+  claim (result == "invalid") == (self is :invalid(_, _, _))
 
   :valid(finding) = self else return "invalid"
   match finding.behavior {
@@ -209,11 +212,14 @@ pub fn simulate_from(design: Design, pump: F64, seed: Int, carried: Field?) -> E
   // A run has no trip after such a one. It's invalid, unless that trip then passed every check and
   // the light died on it.
   claim before advance(_) { not (make_trip failed _) }
-  claim (result.outcome is :invalid(_, _)) == (advance failed _)
+  claim (result.outcome is :invalid(_, _, _)) == (advance failed _)
   claim if make_trip failed _ or light.check_edges failed _ {
-    result.outcome is :invalid(_, _)
+    result.outcome is :invalid(_, _, _)
       or (result.outcome.verdict() == "collapsed" and last make_trip returned _)
   }
+
+  // The compressor is never blamed for what happens here.
+  claim result.outcome is not :invalid(_, _, :compressor)
 
   claim never uses light.Field.into_spectrum_unchecked except [light.Field.into_spectrum]
   claim never uses light.Spectrum.into_field_unchecked except [
@@ -233,7 +239,7 @@ pub fn simulate_from(design: Design, pump: F64, seed: Int, carried: Field?) -> E
     invariant every at, reading in history { reading.pulses == hold.seen[at].pulses }
 
     progress = advance(cavity, field, design.settling, is_first: history.is_empty()) catch reason {
-      return Ending { outcome: :invalid(reason, history.size + 1), next: none }
+      return Ending { outcome: :invalid(reason, history.size + 1, :cavity), next: none }
     }
 
     Progress { next, output, has_died } = take progress

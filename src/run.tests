@@ -53,14 +53,14 @@ test "side lobes count as pulses if they reach the file's faintest_pulse" {
 }
 
 test "light that spreads in time or in color invalidates the run" {
-  expect simulate(design.parse(quick_laser), 0.75, 1) is :invalid(:time_edge, _)
-  expect simulate(design.parse(quick_laser), 10.0, 1) is :invalid(:frequency_edge, _)
+  expect simulate(design.parse(quick_laser), 0.75, 1) is :invalid(:time_edge, _, :cavity)
+  expect simulate(design.parse(quick_laser), 10.0, 1) is :invalid(:frequency_edge, _, :cavity)
 }
 
 test "noise that starts at an edge gets no grace" {
   var laser = design.parse(quick_laser)
   laser.noise.duration_ps = 20.0
-  expect simulate(laser, 1.0, 1) == :invalid(:time_edge, 1)
+  expect simulate(laser, 1.0, 1) == :invalid(:time_edge, 1, :cavity)
 }
 
 test "nor does it if the first part would dim the edges" {
@@ -70,7 +70,7 @@ test "nor does it if the first part would dim the edges" {
   laser.noise.duration_ps = 6.0
   laser.noise.bandwidth_nm = 3.0
   expect laser.parts[0] is :absorber(_)
-  expect simulate(laser, 1.0, 4) is :invalid(:time_edge, 1)
+  expect simulate(laser, 1.0, 4) is :invalid(:time_edge, 1, :cavity)
 }
 
 test "carried light at an edge gets none either" {
@@ -79,7 +79,7 @@ test "carried light at an edge gets none either" {
   blue = detuned(gaussian(laser.grid(), 1.0, 1.0), laser.grid(), 12.0)
   (carried, reason) = each((late, Invalid.time_edge), (blue, Invalid.frequency_edge))
   expect simulate_from(laser, 1.0, 1, carried)
-    == Ending { outcome: :invalid(reason, 1), next: none }
+    == Ending { outcome: :invalid(reason, 1, :cavity), next: none }
 }
 
 test "a run leaves light to carry on with, unless it collapsed or was invalid" {
@@ -106,16 +106,16 @@ test "a carried pulse goes on from where it was, and has to hold all over again"
 test "a spectrum that overflows invalidates the run" {
   var laser = design.parse(quick_laser)
   laser.window_ps = each(1e200, 1.7e308)
-  expect simulate(laser, 1.0, 1) is :invalid(:overflow, 1)
+  expect simulate(laser, 1.0, 1) is :invalid(:overflow, 1, :cavity)
 }
 
 test "so does an output that underflows, unless the light has died" {
   faint = design.parse(quick_laser.replace(`"fraction": 0.5`, `"fraction": 1e-320`))
-  expect simulate(faint, 0.75, 1) is :invalid(:overflow, 1)
+  expect simulate(faint, 0.75, 1) is :invalid(:overflow, 1, :cavity)
 
   var growing = design.parse(quick_laser)
   growing.noise.energy_pj = 1e-300
-  expect simulate(growing, 2.0, 1) is :invalid(:overflow, 1)
+  expect simulate(growing, 2.0, 1) is :invalid(:overflow, 1, :cavity)
 
   var blocked = design.parse(quick_laser)
   blocked.parts.insert(0, :absorber(Absorber { depth: 0.0, saturation_w: 1.0, fixed_loss: 1.0 }))

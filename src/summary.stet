@@ -19,16 +19,18 @@ pub data Summary {
   pulses: Pulses? = none,
   breathing: Breathing? = none,
   reason: Invalid? = none,
+  in_compressor: Bool = false,
   split: SplitTrips? = none,
 }
 
-pub Summary is Json
+pub Summary is Json { omits_defaults = true }
 
 pub fn Summary.of(outcome: Outcome, grid: Grid, pump: F64, seed: Int) -> Summary {
   claim result.verdict == outcome.verdict() and result.trips == outcome.trips()
   claim identical(result.pump, pump) and result.seed == seed
   claim identical(result.figures, outcome.figures(grid))
   claim (result.figures is not none) == (result.verdict == "stable")
+  claim result.in_compressor == (outcome is :invalid(_, _, :compressor))
   claim match outcome.split() {
     some(split) => result.split == SplitTrips { trips: split.trips, of: split.of, most: split.most }
     none => result.split is none
@@ -45,7 +47,10 @@ pub fn Summary.of(outcome: Outcome, grid: Grid, pump: F64, seed: Int) -> Summary
   }
 
   match outcome {
-    :invalid(reason, _) => summary.reason = reason
+    :invalid(reason, _, place) => {
+      summary.reason = reason
+      summary.in_compressor = place is :compressor
+    }
     :valid(finding) => match finding.behavior {
       :multiple(fewest, most, has_held) => summary.pulses = Pulses { fewest, most, has_held }
       :breathing(breathing) => summary.breathing = breathing
