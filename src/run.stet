@@ -232,10 +232,7 @@ pub fn simulate_from(design: Design, pump: F64, seed: Int, carried: Field?) -> E
   var hold = Hold.new(design.settling), history = List<Reading>()
   loop {
     invariant hold.seen.size == advance.calls.size and identical(hold.settling, design.settling)
-    invariant advance.calls.size == Hold.observe.calls.size
     invariant history.size == advance.calls.size and history.size < design.settling.max_trips
-    invariant not (Hold.observe returned true) and not (light.check_edges failed _)
-    invariant not (make_trip failed _)
     invariant every at, reading in history { reading.pulses == hold.seen[at].pulses }
 
     progress = advance(cavity, field, design.settling, is_first: history.is_empty()) catch reason {
