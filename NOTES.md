@@ -40,7 +40,8 @@ make the run invalid, even if it would collapse on that trip.
 - Steps have no limit, so a run is never refused for how long it would take.
 - After each trip the time window is centered on the light, so a pulse that only drifts is stable.
   Light that this moves to an edge counts as having reached it.
-- Noise that starts at an edge is at an edge on trip 1, even if the first part would have dimmed it.
+- Noise that starts at an edge counts as reaching it on trip 1, even if the first part would have
+  dimmed it. So does stirred light.
 - If faint light reaches an edge and the run doesn't collapse on that trip, the reason given is that
   first edge, whatever else goes wrong later in the trip.
 - An output under about 1e-292 pJ or W is too small to compute, and invalidates the run as
@@ -65,7 +66,7 @@ make the run invalid, even if it would collapse on that trip.
 - A ramp rounds its pumps, prints and exits as a map does, and has a map's defaults. Its pumps are
   the same from either end. Ends that differ only after 12 digits give steps at equal pumps.
 - Every carried step and try is stirred with the same burst, which has the widths of the file's
-  `noise`. Stirring adds no energy, and stirred light at an edge is treated as noise there is.
+  `noise`. Stirring adds no energy.
 - A try has the way of the pair's member that isn't stable. Tries stop early once the midway pump,
   rounded to 12 digits, is a member's own.
 - In a ramp's stable stretches, the step at `--to` counts for both ways, and tries don't count.
