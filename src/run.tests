@@ -289,3 +289,50 @@ test "light at an edge is invalid, unless it's under a photon and collapses on t
   expect outcome.verdict() == if is_faint and not grows { "collapsed" } else { "invalid" }
   expect outcome.trips() == 1
 }
+
+test "faint light that doesn't die is invalid for the first edge that it reached" {
+  // The noise starts at the frequency edge, which the filter clears. Once it has grown past a
+  // photon, the fiber spreads it to the time edge, or makes its phase too large to compute.
+  (gamma_per_w_km, later_reason) = each((0.0, Invalid.time_edge), (1e300, Invalid.overflow))
+  doped = Fiber { length_m: 1.0, beta2_ps2_per_km: 0.0, gamma_per_w_km: 0.0 }
+  var laser = Design {
+    wavelength_nm: 1550.0,
+    window_ps: 16.0,
+    samples: 256,
+    noise: Noise { energy_pj: 1e-9, bandwidth_nm: 1000.0 },
+    parts: [
+      :filter(Filter { bandwidth_nm: 20.0 }),
+      :amplifier(Amplifier {
+        fiber: Flat(doped),
+        gain_db: 40.0,
+        saturation_pj: 100.0,
+        bandwidth_nm: 40.0,
+      }),
+      :fiber(Fiber { length_m: 100.0, beta2_ps2_per_km: 20.0, gamma_per_w_km }),
+      :tap(Tap { fraction: 0.5 }),
+    ],
+  }
+
+  expect simulate(laser, 1.0, 1) == :invalid(:frequency_edge, 1, :cavity)
+
+  // Noise that starts clear of the edges shows what goes wrong later in the trip.
+  laser.noise.bandwidth_nm = 20.0
+  expect simulate(laser, 1.0, 1) == :invalid(later_reason, 1, :cavity)
+}
+
+test "light at an edge is only excused if all of it is under a photon" {
+  // The noise has 100 photons or just under one, and only its tails are at the time edges. The tap
+  // then leaves too little to go on.
+  (energy_pj, verdict) = each((1.28e-5, "invalid"), (1.28e-7, "collapsed"))
+  laser = Design {
+    wavelength_nm: 1550.0,
+    window_ps: 64.0,
+    samples: 1024,
+    noise: Noise { energy_pj, duration_ps: 20.0 },
+    parts: [:tap(Tap { fraction: 0.999999 })],
+  }
+
+  outcome = simulate(laser, 1.0, 1)
+  expect outcome.verdict() == verdict and outcome.trips() == 1
+  if verdict == "invalid" { expect outcome == :invalid(:time_edge, 1, :cavity) }
+}
