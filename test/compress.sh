@@ -1,8 +1,7 @@
 #!/bin/sh
 # Tests what the built program says of real lasers' pulses after a compressor.
 set -eu
-
-examples=$(dirname "$0")/../examples
+. "$(dirname "$0")/helpers.sh"
 
 # Runs a cavity with a GDD and any other options. The report must be the one without a compressor,
 # with what's on standard input after its figures.
@@ -11,9 +10,9 @@ expect_added() {
   gdd=$2
   shift 2
   cat > added
-  "$PROGRAM" run "$cavity" "$@" > plain
-  "$PROGRAM" run "$cavity" "$@" --compress "$gdd" > out
-  sed '/^time-bandwidth/r added' plain | diff -u - out
+  expect_exit 0 "$PROGRAM" run "$cavity" "$@"
+  sed '/^time-bandwidth/r added' out > combined
+  expect_output 0 "$PROGRAM" run "$cavity" "$@" --compress "$gdd" < combined
 }
 
 # Negative dispersion undoes the chirp of normal dispersion, and positive adds to it.
@@ -99,22 +98,16 @@ expect_added "$examples/soliton.json" -0.02 --pump 1.5 < /dev/null
 expect_added "$examples/soliton.json" -0.02 --pump 0 < /dev/null
 
 # A GDD in fs2, or one that's only a little too large, isn't the cavity's fault.
-expect_invalid() {
-  code=0
-  "$PROGRAM" run "$examples/normal-dispersion.json" --compress "$@" > out 2> err || code=$?
-  diff -u - out
-  test "$code" -eq 1
-  grep -q compressor err
-}
-
 for gdd in -250000 1e15; do
-  expect_invalid "$gdd" <<'END'
+  expect_output 1 "$PROGRAM" run "$examples/normal-dispersion.json" --compress "$gdd" <<'END'
 invalid on round trip 160
 The pulse was stable at the tap, but the run became invalid in the compressor.
 Check that the GDD is in ps2, or raise window_ps and samples together.
 END
+  expect_text err compressor
 done
 
-expect_invalid 3 --json <<'END'
+expect_output 1 "$PROGRAM" run "$examples/normal-dispersion.json" --compress 3 --json <<'END'
 {"pump":1,"seed":1,"verdict":"invalid","trips":160,"reason":"time_edge","in_compressor":true}
 END
+expect_text err compressor

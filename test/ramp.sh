@@ -1,19 +1,10 @@
 #!/bin/sh
 # Tests what the built program says of real lasers as their pumps are turned up and down.
 set -eu
-
-examples=$(dirname "$0")/../examples
-
-# Ramps an example with the given max_trips. It must print what's on standard input.
-expect_ramp() {
-  sed "1s/{/{\"settling\": {\"max_trips\": $2},/" "$examples/$1.json" > cavity.json
-  shift 2
-  "$PROGRAM" ramp cavity.json "$@" > out
-  diff -u - out
-}
+. "$(dirname "$0")/helpers.sh"
 
 # A pulse that has formed survives at a pump where noise forms none.
-expect_ramp soliton 2000 --from 0.2 --to 0.6 --points 5 <<'END'
+expect_report soliton 2000 ramp --from 0.2 --to 0.6 --points 5 <<'END'
 pump           way   start    verdict    trips  details
 0.2            up    noise    collapsed     48
 0.3            up    noise    invalid       97  time edge
@@ -34,7 +25,7 @@ Limit between:
 END
 
 # This ramp starts downward, and a pair merges into a pulse that then survives the way back.
-expect_ramp soliton 600 --from 1.2 --to 1 --points 3 <<'END'
+expect_report soliton 600 ramp --from 1.2 --to 1 --points 3 <<'END'
 pump           way   start    verdict    trips  details
 1.2            down  noise    double       600  2 pulses, changing
 1.1            down  carried  double       600  2 pulses, changing
@@ -47,7 +38,7 @@ Stable on the way down: 1
 END
 
 # A try that's unsettled ends a limit, as any other does that isn't stable.
-expect_ramp breather 400 --from 0.9 --to 1 --points 2 --refine 3 <<'END'
+expect_report breather 400 ramp --from 0.9 --to 1 --points 2 --refine 3 <<'END'
 pump           way   start    verdict    trips  details
 0.9            up    noise    stable       133  0.3237 ps, 95.61 pJ, 12.31 nm
 1              up    carried  breathing    400  peak swings 23.23% every 2.0 trips, split on 50 of 100 trips
@@ -62,7 +53,7 @@ Limit between:
 END
 
 # Unsettled light is carried, and each step gets its whole hold and all of its trips.
-expect_ramp soliton 150 --from 1 --to 1.000001 --points 2 --seed 2 <<'END'
+expect_report soliton 150 ramp --from 1 --to 1.000001 --points 2 --seed 2 <<'END'
 pump           way   start    verdict    trips  details
 1              up    noise    unsettled    150
 1.000001       up    carried  stable       139  0.342 ps, 31.57 pJ, 10.74 nm
@@ -73,7 +64,7 @@ Stable on the way down: 1 to 1.000001
 END
 
 # Limits come in the order met.
-expect_ramp breather 300 --from 0.6 --to 1 --points 3 --seed 2 --refine 2 <<'END'
+expect_report breather 300 ramp --from 0.6 --to 1 --points 3 --seed 2 --refine 2 <<'END'
 pump           way   start    verdict    trips  details
 0.6            up    noise    collapsed     55
 0.8            up    noise    stable       145  0.3579 ps, 74.57 pJ, 10.05 nm
@@ -94,12 +85,12 @@ Limit between:
 END
 
 # The stable member of a limit may have started from noise.
-expect_ramp breather 2000 --from 0.7 --to 0.5 --points 2 --refine 1 --json <<'END'
+expect_report breather 2000 ramp --from 0.7 --to 0.5 --points 2 --refine 1 --json <<'END'
 {"steps":[{"way":"down","start":"noise","pump":0.7,"seed":1,"verdict":"stable","trips":281,"figures":{"duration_ps":0.45723072800292863,"energy_pj":46.2134761286811,"peak_w":93.22681950873435,"pedestal_share":0.0010734926056743515,"center_nm":1550,"bandwidth_nm":6.832948569111204,"bandwidth_thz":0.8526395200505434,"time_bandwidth_product":0.38985298847677763}},{"way":"down","start":"carried","pump":0.5,"seed":1,"verdict":"collapsed","trips":32},{"way":"up","start":"noise","pump":0.7,"seed":1,"verdict":"stable","trips":281,"figures":{"duration_ps":0.45723072800292863,"energy_pj":46.2134761286811,"peak_w":93.22681950873435,"pedestal_share":0.0010734926056743515,"center_nm":1550,"bandwidth_nm":6.832948569111204,"bandwidth_thz":0.8526395200505434,"time_bandwidth_product":0.38985298847677763}}],"limits":[{"stable":{"way":"down","start":"noise","pump":0.7,"seed":1,"verdict":"stable","trips":281,"figures":{"duration_ps":0.45723072800292863,"energy_pj":46.2134761286811,"peak_w":93.22681950873435,"pedestal_share":0.0010734926056743515,"center_nm":1550,"bandwidth_nm":6.832948569111204,"bandwidth_thz":0.8526395200505434,"time_bandwidth_product":0.38985298847677763}},"next":{"way":"down","start":"carried","pump":0.6,"seed":1,"verdict":"collapsed","trips":78}}]}
 END
 
 # With no stable step, there's nothing to refine.
-expect_ramp soliton 2000 --from 0 --to 0.3 --points 2 --seed 3 --refine 2 <<'END'
+expect_report soliton 2000 ramp --from 0 --to 0.3 --points 2 --seed 3 --refine 2 <<'END'
 pump           way   start    verdict    trips  details
 0              up    noise    collapsed     20
 0.3            up    noise    invalid       44  time edge

@@ -1,24 +1,7 @@
 #!/bin/sh
 # Tests the output and exit codes of the built program, $PROGRAM. It runs in an empty folder.
 set -eu
-
-# Runs a command, saves what it prints in the files out and err, and checks its exit code.
-expect_exit() {
-  expected_code=$1
-  shift
-  code=0
-  "$@" > out 2> err || code=$?
-  if [ "$code" != "$expected_code" ]; then
-    echo "$*: expected exit code $expected_code, but got $code: $(cat err)"
-    exit 1
-  fi
-}
-
-expect_text() {
-  grep -qF -- "$2" "$1" || { echo "expected '$2' in $1, but got: $(cat "$1")"; exit 1; }
-}
-
-examples=$(dirname "$0")/../examples
+. "$(dirname "$0")/helpers.sh"
 
 expect_exit 0 "$PROGRAM" run "$examples/soliton.json"
 expect_text out 'stable on round trip'
@@ -48,9 +31,8 @@ expect_exit 3 to_full_disk --help
 expect_exit 3 to_full_disk run --help
 
 # Light that grows from under one photon to the edge of the time window is invalid.
-sed '1s/{/{"noise": {"energy_pj": 1e-20},/' "$examples/soliton.json" > faint.json
-expect_exit 1 "$PROGRAM" run faint.json --pump 0.4
-diff -u - out <<'END'
+example_with soliton '"noise": {"energy_pj": 1e-20}'
+expect_output 1 "$PROGRAM" run cavity.json --pump 0.4 <<'END'
 invalid on round trip 102
 Light reached the edge of the time window. Raise window_ps and samples together.
 If light fills any window, the cavity isn't forming a pulse.

@@ -1,6 +1,7 @@
 #!/bin/sh
 # Tests what the built program says of a soliton whose sidebands pass half of its spectrum's peak.
 set -eu
+. "$(dirname "$0")/helpers.sh"
 
 cat > cavity.json <<'END'
 {
@@ -17,8 +18,7 @@ cat > cavity.json <<'END'
 }
 END
 
-"$PROGRAM" map cavity.json --from 0.9 --to 1.05 --points 2 --seeds 1 > out
-diff -u - out <<'END'
+expect_output 0 "$PROGRAM" map cavity.json --from 0.9 --to 1.05 --points 2 --seeds 1 <<'END'
 pump           seed  verdict    trips  details
 0.9               1  stable       709  0.4927 ps, 36.97 pJ, 5.496 nm
 1.05              1  stable       664  0.4374 ps, 44.3 pJ, 14.67 nm across separate peaks

@@ -1,20 +1,10 @@
 #!/bin/sh
 # Tests what the built program says of real lasers whose light splits and merges.
 set -eu
-
-examples=$(dirname "$0")/../examples
-
-# Runs a command on an example with the given max_trips. It must print what's on standard input.
-expect_output() {
-  sed "1s/{/{\"settling\": {\"max_trips\": $2},/" "$examples/$1.json" > cavity.json
-  command=$3
-  shift 3
-  "$PROGRAM" "$command" cavity.json "$@" > out
-  diff -u - out
-}
+. "$(dirname "$0")/helpers.sh"
 
 # The light is in several pulses on 499 of the last 500 trips.
-expect_output soliton 2000 run --pump 1.8 --seed 1 <<'END'
+expect_report soliton 2000 run --pump 1.8 --seed 1 <<'END'
 multiple on round trip 2000
 1 to 8 pulses, which were still changing when the trips ran out.
 
@@ -44,7 +34,7 @@ Spectrum
 END
 
 # It's mostly split, and also passes the test for breathing.
-expect_output breather 320 map --from 0 --to 1.6 --points 2 --seeds 1 <<'END'
+expect_report breather 320 map --from 0 --to 1.6 --points 2 --seeds 1 <<'END'
 pump           seed  verdict    trips  details
 0                 1  collapsed      7
 1.6               1  multiple     320  1 to 6 pulses, changing
@@ -53,7 +43,7 @@ Pumps that were stable from every seed: none
 END
 
 # It's split on 94 of 125 trips, which is just over three quarters.
-expect_output breather 500 map --from 0 --to 1.6 --points 2 --seeds 1 <<'END'
+expect_report breather 500 map --from 0 --to 1.6 --points 2 --seeds 1 <<'END'
 pump           seed  verdict    trips  details
 0                 1  collapsed      7
 1.6               1  multiple     500  1 to 6 pulses, changing
@@ -62,7 +52,7 @@ Pumps that were stable from every seed: none
 END
 
 # It's never in more than two pulses.
-expect_output breather 308 map --from 0 --to 1.65 --points 2 --seeds 1 <<'END'
+expect_report breather 308 map --from 0 --to 1.65 --points 2 --seeds 1 <<'END'
 pump           seed  verdict    trips  details
 0                 1  collapsed      7
 1.65              1  double       308  1 to 2 pulses, changing
@@ -71,7 +61,7 @@ Pumps that were stable from every seed: none
 END
 
 # A pulse that breathes has side lobes on every other trip.
-expect_output breather 2000 run --pump 1 --seed 1 <<'END'
+expect_report breather 2000 run --pump 1 --seed 1 <<'END'
 breathing on round trip 2000
 The energy swings by 1.31% and the peak power by 23.23%, about every 2.0 trips.
 It was split on 250 of the last 500 trips, into at most 3 pulses.
@@ -102,12 +92,12 @@ Spectrum
 END
 
 # Exactly three quarters of the trips are split, which isn't enough for several pulses.
-expect_output breather 496 map --from 0 --to 1.6 --points 2 --seeds 1 --json <<'END'
+expect_report breather 496 map --from 0 --to 1.6 --points 2 --seeds 1 --json <<'END'
 [{"pump":0,"seed":1,"verdict":"collapsed","trips":7},{"pump":1.6,"seed":1,"verdict":"unsettled","trips":496,"split":{"trips":93,"of":124,"most":6}}]
 END
 
 # The light is mostly split, but has just merged into one pulse.
-expect_output soliton 116 run --pump 1.25 --seed 6 <<'END'
+expect_report soliton 116 run --pump 1.25 --seed 6 <<'END'
 unsettled on round trip 116
 The light was still changing when the trips ran out. More may settle it.
 It was split on 26 of the last 29 trips, into at most 2 pulses.
@@ -138,7 +128,7 @@ Spectrum
 END
 
 # The oscillation goes on at the weaker pump, and has stopped at the stronger.
-expect_output breather 720 map --from 1 --to 1.2 --points 2 --seeds 1 <<'END'
+expect_report breather 720 map --from 1 --to 1.2 --points 2 --seeds 1 <<'END'
 pump           seed  verdict    trips  details
 1                 1  breathing    720  peak swings 23.23% every 2.0 trips, split on 90 of 180 trips
 1.2               1  unsettled    720  split on 97 of 180 trips
