@@ -1,21 +1,15 @@
+import ./outcomes { made_up_outcome, oscillation }
 import ./run { Behavior }
 import ./shapes { test_grid, unequal_pair }
-import ./snapshot { Snapshot }
-import ./trend { Breathing }
 
-fn outcome_of(behavior: Behavior) -> Outcome {
-  :valid(Finding {
-    behavior,
-    output: Snapshot.of(unequal_pair(test_grid()), test_grid(), 0.01),
-    history: [
-      Reading { energy_pj: 1.0, peak_w: 2.0, pulses: 3 },
-      Reading { energy_pj: 4.0, peak_w: 5.0, pulses: 6 },
-    ],
-  })
-}
+const two_trips: List<Reading> = [
+  Reading { energy_pj: 1.0, peak_w: 2.0, pulses: 3 },
+  Reading { energy_pj: 4.0, peak_w: 5.0, pulses: 6 },
+]
 
 test "the brighter pulse is exported as the earlier and bluer one" {
-  record = json.parse(of_run(outcome_of(:unsettled), test_grid(), 1.0, 1))
+  outcome = made_up_outcome(:unsettled, unequal_pair(test_grid()), test_grid(), two_trips)
+  record = json.parse(of_run(outcome, test_grid(), 1.0, 1))
   traces = record.at("traces").decode<Traces>()
 
   moment = traces.power_w.find_max_by(power => power) else panic("there are samples")
@@ -27,7 +21,6 @@ test "the brighter pulse is exported as the earlier and bluer one" {
 }
 
 test "each verdict is exported with its own details, and the history in order" {
-  breathing = Breathing { period_trips: 2.5, energy_swing: 0.1, peak_swing: 0.3 }
   (behavior, verdict, details) = each(
     (Behavior.multiple(2, 2, true), "double", `"pulses":{"fewest":2,"most":2,"has_held":true},`),
     (
@@ -36,7 +29,7 @@ test "each verdict is exported with its own details, and the history in order" {
       `"pulses":{"fewest":2,"most":3,"has_held":false},`,
     ),
     (
-      Behavior.breathing(breathing),
+      Behavior.breathing(oscillation),
       "breathing",
       `"breathing":{"period_trips":2.5,"energy_swing":0.1,"peak_swing":0.3},`,
     ),
@@ -44,7 +37,8 @@ test "each verdict is exported with its own details, and the history in order" {
     (Behavior.unsettled, "unsettled", ""),
   )
 
-  printed = of_run(outcome_of(behavior), test_grid(), 1.5, 7)
+  outcome = made_up_outcome(behavior, unequal_pair(test_grid()), test_grid(), two_trips)
+  printed = of_run(outcome, test_grid(), 1.5, 7)
   expect printed.starts_with(
     `{"pump":1.5,"seed":7,"verdict":"` + verdict + `","trips":2,` + details + `"traces":`
   )

@@ -1,10 +1,12 @@
-import ./shapes { added, detuned, field_of, gaussian, mismatch, test_grid }
+import ./shapes {
+  added, detuned, field_of, gaussian, gaussian_area, gaussian_of_energy, mismatch, test_grid,
+}
 
 test "a spectrum has its field's energy and color, and turns back into it" {
   grid = test_grid()
   field = detuned(gaussian(grid, 3.0, 1.0, at_ps: 2.0), grid, 1.5)
   spectrum = field.into_spectrum(grid)
-  expect field.energy_pj(grid).is_near(3.0 * 1.064467, 1e-5)
+  expect field.energy_pj(grid).is_near(3.0 * gaussian_area, 1e-5)
   expect total_power(spectrum.samples).is_near(total_power(field.samples), 1e-10)
   expect average(spectrum.samples, at => grid.offset_thz(at)) is some(mean)
     and mean.is_near(1.5, 1e-9)
@@ -42,7 +44,7 @@ test "a field that has overflowed is refused" {
 test "only a lenient grid allows light at an edge, and only under one photon in all" {
   // A photon is 1.2816e-7 pJ, and about half of this pulse is at the edge.
   grid = test_grid()
-  pulse = gaussian(grid, 1.0 / 1.064467, 1.0, at_ps: 14.0)  // 1 pJ
+  pulse = gaussian_of_energy(grid, 1.0, at_ps: 14.0)
   expect pulse.scaled(1.28e-7).check(grid.lenient()) succeeds
   expect pulse.scaled(1.29e-7).check(grid.lenient()) fails :time_edge
   expect pulse.scaled(1e-100).check(grid) fails :time_edge

@@ -5,12 +5,15 @@ import ./lasers { quick_laser }
 
 data Row is Json { pump: F64, seed: Int }
 
+// The machine has the quick laser, a copy with a mistake in it, and one that stops after two trips.
 fn with_tool(scene: fn()) {
   broken = quick_laser.replace(`"fraction": 0.5`, `"fraction": 50`)
+  brief =
+    quick_laser.replace(`"hold_trips": 20, "max_trips": 100`, `"hold_trips": 1, "max_trips": 2`)
   scenarios.run(
     main,
     autostart: false,
-    files: [("laser.json", quick_laser), ("broken.json", broken[..])],
+    files: [("laser.json", quick_laser), ("broken.json", broken[..]), ("brief.json", brief[..])],
     scene,
   )
 }
@@ -125,10 +128,7 @@ test "maps behavior against pump strength" with scenarios {
 
 test "a map tries three seeds at nine pumps from 0 to 2, unless it's told otherwise"
     with scenarios {
-  brief =
-    quick_laser.replace(`"hold_trips": 20, "max_trips": 100`, `"hold_trips": 1, "max_trips": 2`)
   with_tool(() => {
-    scenarios.write_file("brief.json", brief)
     rows = json.decode<List<Row>>(run_command("map brief.json --json").stdout)
     expect rows == List.filled_by(27, at => Row { pump: 0.25 * F64(at / 3), seed: at % 3 + 1 })
   })
@@ -229,10 +229,7 @@ test "a ramp's JSON has a map's records, and both lists even if there's no limit
 
 test "a ramp goes to 2 and back by nine pumps with seed 1, unless it's told otherwise"
     with scenarios {
-  brief =
-    quick_laser.replace(`"hold_trips": 20, "max_trips": 100`, `"hold_trips": 1, "max_trips": 2`)
   with_tool(() => {
-    scenarios.write_file("brief.json", brief)
     rows = json.parse(run_command("ramp brief.json --json").stdout).at("steps").decode<List<Row>>()
     expect rows == List.filled_by(17, at => Row { pump: 0.25 * F64(min(at, 16 - at)), seed: 1 })
   })

@@ -1,4 +1,4 @@
-import ./shapes { detuned, field_of, gaussian, test_grid }
+import ./shapes { detuned, field_of, gaussian, gaussian_of_energy, test_grid }
 
 type Percent = Int where 1 <= it <= 99
 
@@ -71,7 +71,7 @@ test "an absorber whose losses add up to 1 stops faint light" {
 
 test "a tap sends out its fraction and keeps the rest" (percent: Percent) {
   grid = test_grid()
-  pulse = gaussian(grid, 100.0 / 1.064467, 1.0)  // 100 pJ
+  pulse = gaussian_of_energy(grid, 100.0)
   tap = Tap { fraction: F64(percent) / 100.0 }
   expect tap.output(pulse).energy_pj(grid).is_near(F64(percent), 1e-4)
   expect tap.transmit(pulse).energy_pj(grid).is_near(F64(100 - percent), 1e-4)

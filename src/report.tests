@@ -1,17 +1,15 @@
 import ./lasers { quick_laser }
-import ./run { Finding }
-import ./shapes { gaussian, test_grid, unequal_pair }
 import ./light { Field }
-import ./trend { Breathing, Reading }
+import ./outcomes { history_of, made_up_outcome, oscillation }
+import ./shapes { gaussian, test_grid, unequal_pair }
 
 // The report on a run that ended with this light, on its third trip.
 fn report_on(behavior: Behavior, take light: Field, faintest_pulse: F64 = 0.01) -> Text {
   var laser = design.parse(quick_laser)
   laser.window_ps = test_grid().window_ps
   laser.settling.faintest_pulse = faintest_pulse
-  output = Snapshot.of(light, test_grid(), faintest_pulse)
-  history = List.filled(3, Reading { energy_pj: 1.0, peak_w: 1.0, pulses: 1 })
-  of_run(laser, :valid(Finding { behavior, output, history }))
+  history = history_of([1, 1, 1])
+  of_run(laser, made_up_outcome(behavior, light, test_grid(), history, faintest_pulse))
 }
 
 test "each figure is printed beside its own name and unit" {
@@ -94,7 +92,6 @@ test "the peaks that are listed are those that the designer asked to have counte
 }
 
 test "each verdict is explained, and only a stable one has a data sheet" {
-  breathing = Breathing { period_trips: 2.5, energy_swing: 0.1, peak_swing: 0.3 }
   (behavior, verdict, explanation) = each(
     (Behavior.stable, "stable", "One pulse, whose shape and energy held for 20 trips."),
     (
@@ -108,7 +105,7 @@ test "each verdict is explained, and only a stable one has a data sheet" {
       "2 to 4 pulses, which were still changing when the trips ran out.",
     ),
     (
-      Behavior.breathing(breathing),
+      Behavior.breathing(oscillation),
       "breathing",
       "The energy swings by 10.00% and the peak power by 30.00%, about every 2.5 trips.",
     ),

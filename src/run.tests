@@ -3,7 +3,7 @@ import ./cavity { Part }
 import ./fiber { Amplifier, Fiber, StepLimits }
 import ./lasers { quick_laser }
 import ./optics { Absorber, Filter, Tap }
-import ./shapes { detuned, gaussian, test_grid }
+import ./shapes { detuned, gaussian, gaussian_of_energy, test_grid }
 
 type Decades = Int where 0 <= it <= 20
 type OffsetNm = Int where -30 <= it <= 30
@@ -125,7 +125,7 @@ test "so does an output that underflows, unless the light has died" {
 test "less than a photon isn't dead while it's growing" {
   (before_pj, after_pj, has_died) =
     each((1.3e-7, 1.2e-7, true), (0.0, 0.0, true), (1e-8, 1.2e-7, false), (1.0, 1.3e-7, false))
-  pulse = gaussian(test_grid(), 1.0 / 1.064467, 1.0)  // 1 pJ
+  pulse = gaussian_of_energy(test_grid(), 1.0)
   expect is_dying_out(pulse.scaled(before_pj), pulse.scaled(after_pj), test_grid()) == has_died
 }
 

@@ -18,6 +18,14 @@ pub fn gaussian(grid: Grid, peak_w: F64, width_ps: F64, at_ps: F64 = 0.0) -> Fie
   field_of(grid, time => (peak_w * (-(2.0 * (time - at_ps) / width_ps).powi(2)).exp2()).sqrt())
 }
 
+// A Gaussian's energy is this times its peak power and its width. It's the root of pi / (4 ln 2).
+pub const gaussian_area = 1.064467
+
+// It's 1 ps wide.
+pub fn gaussian_of_energy(grid: Grid, energy_pj: F64, at_ps: F64 = 0.0) -> Field {
+  gaussian(grid, energy_pj / gaussian_area, 1.0, at_ps)
+}
+
 pub fn sech(grid: Grid, peak_w: F64, scale_ps: F64) -> Field {
   field_of(grid, time => peak_w.sqrt() / (time / scale_ps).cosh())
 }

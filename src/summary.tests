@@ -2,22 +2,20 @@ import ./design
 import ./export
 import ./grid { frequency_thz }
 import ./lasers { quick_laser }
+import ./outcomes { history_of, made_up_outcome, oscillation }
 import ./ramp { Ramp, Step }
 import ./report
-import ./run { Behavior, Finding }
+import ./run { Behavior }
 import ./shapes { added, detuned, gaussian }
-import ./snapshot { Snapshot }
 import ./sweep { Level }
-import ./trend { Reading }
 
 type PulseCount = Int where 1 <= it <= 4
 
 test "every report of a breathing or unsettled run says if it was split, and no other does" (
   counts: List<PulseCount>,
 ) {
-  breathing = Breathing { period_trips: 2.5, energy_swing: 0.1, peak_swing: 0.3 }
   (behavior, should_tell) = each(
-    (Behavior.breathing(breathing), true),
+    (Behavior.breathing(oscillation), true),
     (Behavior.unsettled, true),
     (Behavior.stable, false),
     (Behavior.multiple(1, 4, false), false),
@@ -26,11 +24,9 @@ test "every report of a breathing or unsettled run says if it was split, and no 
   )
 
   // The counts are the last quarter, rounded down. The trips before it had more pulses than any.
-  all_counts = List.filled(3 * counts.size + each(0, 3), 9) + counts
-  history = all_counts.map(pulses => Reading { energy_pj: 1.0, peak_w: 1.0, pulses })
+  history = history_of(List.filled(3 * counts.size + each(0, 3), 9) + counts)
   laser = design.parse(quick_laser.replace(`"samples": 512`, `"samples": 64`))
-  output = Snapshot.of(gaussian(laser.grid(), 1.0, 2.0), laser.grid(), 0.01)
-  outcome = Outcome.valid(Finding { behavior, output, history })
+  outcome = made_up_outcome(behavior, gaussian(laser.grid(), 1.0, 2.0), laser.grid(), history)
   levels = [Level { pump: 1.0, runs: [Summary.of(outcome, laser.grid(), 1.0, 1)] }]
   (run_text, map_text) = (report.of_run(laser, outcome), report.of_map(levels))
   (run_json, map_json) = (export.of_run(outcome, laser.grid(), 1.0, 1), export.of_map(levels))
@@ -92,8 +88,7 @@ test "every report says if the spectrum falls below half within its bandwidth, a
     field = added(field, detuned(pulse, grid, line.offset_thz()))
   }
 
-  output = Snapshot.of(field, grid, 0.01)
-  outcome = Outcome.valid(Finding { behavior: :stable, output, history: [] })
+  outcome = made_up_outcome(:stable, field, grid, history: [])
   summary = Summary.of(outcome, grid, 1.0, 1)
   figures = summary.figures else panic("it's stable")
   middle_thz = frequency_thz(figures.center_nm) - frequency_thz(1550.0)
