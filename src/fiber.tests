@@ -133,7 +133,7 @@ test "a pulse can't wrap right around the window inside a fiber, however long th
   expect fiber.transmit(pulse, grid, StepLimits { max_length_m: 1e6 }) fails :time_edge
 }
 
-test "nor can it if the dispersion is only third order" {
+test "a pulse can't wrap around the window inside a fiber with only third-order dispersion" {
   grid = test_grid()
   fiber = Fiber {
     length_m: 2.0 * 32.0 / (0.001 / 2.0 * (tau * 5.0).powi(2)),  // It would go around twice.

@@ -2,7 +2,7 @@ import random
 
 type Exponent = Int where 0 <= it <= 7
 
-test "matches the sum that defines it" (exponent: Exponent, seed: u32) {
+test "the transform matches the sum that defines it" (exponent: Exponent, seed: u32) {
   size = 1 << exponent
   var rng = random.new(seed)
   input = List.filled_by(size, _ => Complex { re: rng.normal(), im: rng.normal() })

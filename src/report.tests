@@ -36,7 +36,7 @@ test "each figure is printed beside its own name and unit" {
     """
 }
 
-test "so is each compressed figure" {
+test "each compressed figure is printed beside its own name and unit" {
   pulse = Compressed {
     gdd_ps2: -0.987654,
     duration_ps: 0.123456,

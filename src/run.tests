@@ -35,7 +35,7 @@ test "a pulse that's one trip short of its hold isn't stable" {
 
 test "a weak pump lets the light die" { expect finding_at(each(0.0, 0.5)).behavior == :collapsed }
 
-test "a stronger pump makes it breathe, and then splits it" {
+test "a strong pump makes a pulse breathe, and a stronger one splits it" {
   expect finding_at(1.25).behavior is :breathing(found) and found.period_trips == 2.0
   expect finding_at(1.625).behavior == :multiple(3, 3, has_held: true)
 }
@@ -57,13 +57,13 @@ test "light that spreads in time or in color invalidates the run" {
   expect simulate(design.parse(quick_laser), 10.0, 1) is :invalid(:frequency_edge, _, :cavity)
 }
 
-test "noise that starts at an edge gets no grace" {
+test "noise that starts at an edge is invalid on the first trip" {
   var laser = design.parse(quick_laser)
   laser.noise.duration_ps = 20.0
   expect simulate(laser, 1.0, 1) == :invalid(:time_edge, 1, :cavity)
 }
 
-test "nor does it if the first part would dim the edges" {
+test "noise that starts at an edge is invalid, even if the first part would dim the edges" {
   var laser = design.parse(quick_laser)
   laser.parts = laser.parts[3..] + laser.parts[..3]
   laser.noise.energy_pj = 1000.0
@@ -73,7 +73,7 @@ test "nor does it if the first part would dim the edges" {
   expect simulate(laser, 1.0, 4) is :invalid(:time_edge, 1, :cavity)
 }
 
-test "carried light at an edge gets none either" {
+test "carried light that starts at an edge is invalid on the first trip" {
   laser = design.parse(quick_laser)
   late = gaussian(laser.grid(), 1.0, 1.0, at_ps: 9.0)
   blue = detuned(gaussian(laser.grid(), 1.0, 1.0), laser.grid(), 12.0)
@@ -109,7 +109,7 @@ test "a spectrum that overflows invalidates the run" {
   expect simulate(laser, 1.0, 1) is :invalid(:overflow, 1, :cavity)
 }
 
-test "so does an output that underflows, unless the light has died" {
+test "an output that underflows invalidates the run, unless the light has died" {
   faint = design.parse(quick_laser.replace(`"fraction": 0.5`, `"fraction": 1e-320`))
   expect simulate(faint, 0.75, 1) is :invalid(:overflow, 1, :cavity)
 

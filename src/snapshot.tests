@@ -22,7 +22,7 @@ test "a Gaussian pulse has the textbook's figures, wherever it is" {
   expect (snapshot.spectrum_pj_per_thz.sum() * grid.sample_thz()).is_near(42.5787, 0.001)
 }
 
-test "so has a soliton" {
+test "a soliton has the textbook's figures" {
   grid = test_grid()
   figures = Snapshot.of(sech(grid, 40.0, 0.5), grid, 0.01).figures(grid)
   expect figures.duration_ps.is_near(0.8814, 0.002)
@@ -162,7 +162,7 @@ test "any light's pedestal is right to 0.001 of a percentage point" (lobes: Lobe
   expect_true_pedestal(lobes)
 }
 
-test "so is that of a narrow spike on a broad shoulder, wherever the samples fall" (
+test "a narrow spike on a broad shoulder has its true pedestal, wherever the samples fall" (
   height: u8,
   delay: i8,
   detuning: i8,

@@ -1,3 +1,4 @@
+// Every report, in text and in JSON, has to warn of split light and of separate peaks.
 import ./design
 import ./export
 import ./grid { frequency_thz }
@@ -7,6 +8,7 @@ import ./ramp { Ramp, Step }
 import ./report
 import ./run { Behavior }
 import ./shapes { added, detuned, gaussian }
+import ./summary { Summary }
 import ./sweep { Level }
 
 type PulseCount = Int where 1 <= it <= 4
