@@ -371,3 +371,94 @@ test "every command refuses a filter that the samples would miss, and says what 
     expect result.stderr.ends_with(": {remedy}\n")
   })
 }
+
+test "numbers that can't be computed invalidate the run, and the report says to check the units"
+    with scenarios {
+  with_tool(() => {
+    scenarios.write_file(
+      "c.json",
+      quick_laser.replace(`"gamma_per_w_km": 1.3`, `"gamma_per_w_km": 1e300`),
+    )
+    expect run_command("run c.json") == CommandResult {
+      exit_code: 1,
+      stdout: """
+        invalid on round trip 1
+        The numbers left the range that can be computed. Check the units in the cavity file.
+
+        """,
+    }
+  })
+}
+
+test "every command refuses a second tap" with scenarios {
+  command = each("run", "map", "ramp")
+  with_tool(() => {
+    last_parts = `"bandwidth_nm": 20}, {"type": "tap", "fraction": 0.1}`
+    scenarios.write_file("c.json", quick_laser.replace(`"bandwidth_nm": 20}`, last_parts))
+    result = run_command("{command} c.json")
+    expect result.exit_code == 2 and result.stdout == ""
+    expect result.stderr.contains("exactly one tap")
+  })
+}
+
+test "a map lists the separate stretches of pumps that were stable from every seed" with scenarios {
+  with_tool(() => {
+    settling = `"max_trips": 150, "faintest_pulse": 0.02`
+    scenarios.write_file("c.json", quick_laser.replace(`"max_trips": 100`, settling))
+    expect run_command("map c.json --from 1.125 --to 1.75 --points 6 --seeds 2") == CommandResult {
+      stdout: """
+        pump           seed  verdict    trips  details
+        1.125             1  stable        52  0.324 ps, 95.44 pJ, 12.28 nm
+        1.125             2  stable        50  0.324 ps, 95.44 pJ, 12.28 nm
+        1.25              1  breathing    150  peak swings 22.10% every 2.0 trips
+        1.25              2  breathing    150  peak swings 22.10% every 2.0 trips
+        1.375             1  multiple     150  3 pulses, changing
+        1.375             2  multiple     150  3 pulses, changing
+        1.5               1  breathing    150  peak swings 78.60% every 2.3 trips, split on 8 of 37 trips
+        1.5               2  breathing    150  peak swings 80.11% every 12.0 trips, split on 9 of 37 trips
+        1.625             1  stable        63  0.2895 ps, 172 pJ, 16.29 nm
+        1.625             2  stable        62  0.2895 ps, 172 pJ, 16.29 nm
+        1.75              1  stable       144  0.2952 ps, 192.3 pJ, 14.12 nm
+        1.75              2  unsettled    150
+
+        Pumps that were stable from every seed: 1.125, 1.625
+
+        """,
+    }
+  })
+}
+
+test "a map's JSON has each verdict's own details, to the last digit" with scenarios {
+  with_tool(() => {
+    records = `[{"pump":1.25,"seed":1,"verdict":"breathing","trips":100,`
+      + `"breathing":{"period_trips":2,"energy_swing":0.012471104476251544,`
+      + `"peak_swing":0.2209724657372181},"split":{"trips":12,"of":25,"most":3}},{"pump":1.625,`
+      + `"seed":1,"verdict":"multiple","trips":63,"pulses":{"fewest":3,"most":3,`
+      + `"has_held":true}}]`
+    expect run_command("map laser.json --from 1.25 --to 1.625 --points 2 --seeds 1 --json")
+      == CommandResult { stdout: "{records}\n" }
+  })
+}
+
+test "a run's JSON has the tap's figures and the compressor's, to the last digit" with scenarios {
+  laser = quick_laser
+    .replace(`"window_ps": 20, "samples": 512`, `"window_ps": 8, "samples": 128`)
+    .replace(`"hold_trips": 20`, `"hold_trips": 5`)
+    .replace(
+      `"parts"`,
+      `"noise": {"energy_pj": 100, "duration_ps": 0.4, "bandwidth_nm": 8}, "parts"`,
+    )
+  with_tool(() => {
+    scenarios.write_file("c.json", laser)
+    printed = run_command("run c.json --json --compress -0.01").stdout
+    (figures, _) = printed.cut_text(`,"traces":`)
+    expect figures
+      == `{"pump":1,"seed":1,"verdict":"stable","trips":27,`
+        + `"figures":{"duration_ps":0.35830111939787423,"energy_pj":74.40101406590422,`
+        + `"peak_w":186.77971653892172,"pedestal_share":0.008371966160557893,`
+        + `"center_nm":1549.9998020840242,"bandwidth_nm":10.024755065582863,`
+        + `"bandwidth_thz":1.2509247573156168,"time_bandwidth_product":0.4482077408286997},`
+        + `"compressed":{"gdd_ps2":-0.01,"duration_ps":0.4024039390525296,`
+        + `"peak_w":167.51961887323012,"pedestal_share":0.008793508937632609}`
+  })
+}

@@ -1,8 +1,9 @@
 #!/bin/sh
-# Tests what the built program says of a soliton whose sidebands pass half of its spectrum's peak.
+# Tests what the built program says of real lasers whose spectra have separate peaks.
 set -eu
 . "$(dirname "$0")/helpers.sh"
 
+# This soliton's sidebands pass half of its spectrum's peak at the stronger pump.
 cat > cavity.json <<'END'
 {
   "wavelength_nm": 1550, "window_ps": 200, "samples": 2048, "noise": {"duration_ps": 3},
@@ -24,4 +25,59 @@ pump           seed  verdict    trips  details
 1.05              1  stable       664  0.4374 ps, 44.3 pJ, 14.67 nm across separate peaks
 
 Pumps that were stable from every seed: 0.9 to 1.05
+END
+
+# This spectrum has two horns, and the bandwidth takes in both.
+cat > cavity.json <<'END'
+{
+  "wavelength_nm": 1550, "window_ps": 24, "samples": 512,
+  "parts": [
+    {"type": "tap", "fraction": 0.13},
+    {"type": "fiber", "length_m": 2.299, "beta2_ps2_per_km": 23, "gamma_per_w_km": 1.2,
+      "loss_db_per_km": 21.101},
+    {"type": "filter", "bandwidth_nm": 12.278, "order": 2, "center_nm": 1550},
+    {"type": "amplifier", "length_m": 0.792, "beta2_ps2_per_km": -8.405, "gamma_per_w_km": 1.91,
+      "beta3_ps3_per_km": -0.478, "loss_db_per_km": 1.104, "gain_db": 14.461,
+      "saturation_pj": 48.253, "bandwidth_nm": 46.385},
+    {"type": "absorber", "depth": 0.393, "saturation_w": 45.023, "fixed_loss": 0.092,
+      "recovery_ps": 0.214}
+  ]
+}
+END
+
+expect_output 0 "$PROGRAM" run cavity.json --pump 1.7 <<'END'
+stable on round trip 340
+One pulse, whose shape and energy held for 100 trips.
+
+duration        0.9794 ps
+energy          52.87 pJ
+peak power      36.45 W
+pedestal        2.45% of the energy
+center          1549.96 nm
+bandwidth       12.49 nm (1.559 THz) across separate peaks
+time-bandwidth  1.527
+
+Power on the last trip, peaking at 36.43 W
+                              ▃█▇▁
+                             ▃████▁
+                            ▃██████
+                           ▄████████▂
+                       ▂▄▆███████████▆▃▁
+                     ▂▅█████████████████▇▄▂
+                 ▁▃▅▇██████████████████████▇▅▃
+      ▁▁▁▁▂▂▃▃▄▅▇██████████████████████████████▇▆▅▄▃▃▂▂▁▁▁▁
+┬───────────────────────────────┬───────────────────────────────┬
+-3.148 ps                   0.056 ps                     3.260 ps
+
+Spectrum
+            ▃▇█▆▂                               ▃▅▅▂
+           ▇█████▆▁                          ▁▆█████▅
+          ▃████████▇▂                      ▂▅████████▅
+          ███████████▅▂                 ▁▄▆███████████▇
+         ▇█████████████▇▅▄▂         ▁▂▄▆███████████████▃
+        ▅███████████████████▇▆▆▆▆▆▇█████████████████████▁
+      ▂▅█████████████████████████████████████████████████▃
+  ▁▁▂▅████████████████████████████████████████████████████▆▄▂▁▁
+┬───────────────────────────────┬───────────────────────────────┬
+1541.25 nm                 1550.05 nm                  1558.95 nm
 END
