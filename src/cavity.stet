@@ -2,7 +2,7 @@
 import json { Json }
 import ./fiber { Amplifier, Fiber, StepLimits }
 import ./grid { Grid }
-import ./light { Field, is_allowed }
+import ./light { EdgeRule, Field, obeys_edge_rule }
 import ./optics { Absorber, Filter, Tap }
 
 pub type Part = fiber(Fiber) | amplifier(Amplifier) | filter(Filter) | absorber(Absorber) | tap(Tap)
@@ -14,12 +14,10 @@ pub type Parts = List<Part>
 
 pub data Cavity { parts: Parts, grid: Grid, steps: StepLimits, pump: F64 }
 
-pub fn Cavity.lenient(self) -> Cavity { Cavity { ..self, grid: @grid.lenient() } }
-
 // The light that's still in the cavity, and what has left by the tap.
 pub data Trip { circulating: Field, output: Field }
 
-pub fn Cavity.round_trip(self, take start: Field) -> Trip {
+pub fn Cavity.round_trip(self, take start: Field, rule: EdgeRule = :strict) -> Trip {
   // Each part is visited in its listed turn, and a trip that ends has visited them all.
   claim before Cavity.visit(_, part) {
     Cavity.visit.calls.size < @parts.size and identical(part, @parts[Cavity.visit.calls.size])
@@ -44,44 +42,45 @@ pub fn Cavity.round_trip(self, take start: Field) -> Trip {
     }
   }
 
-  claim before Cavity.visit(cavity) { identical(cavity, self) }
+  claim before Cavity.visit(cavity, _, _, used) { identical(cavity, self) and used == rule }
   claim if light.check_edges failed _ { fails }
 
   var field = start, output: Field? = none
   for part in @parts {
     if part is :tap(tap) { output = tap.output(field) }
-    field = @visit(part, field)
+    field = @visit(part, field, rule)
   }
 
   Trip { circulating: field, output: output else panic("a cavity has a tap") }
 }
 
-fn Cavity.visit(self, part: Part, take field: Field) -> Field {
+fn Cavity.visit(self, part: Part, take field: Field, rule: EdgeRule) -> Field {
   // The part itself acts on the light, once, with this cavity's grid, steps and pump.
   claim if succeeds {
     identical(result, match part {
-      :fiber(fiber) => fiber.transmit(old field, @grid, @steps)
-      :amplifier(amplifier) => amplifier.transmit(old field, @grid, @steps, @pump)
-      :filter(filter) => filter.transmit(old field, @grid)
+      :fiber(fiber) => fiber.transmit(old field, @grid, @steps, rule)
+      :amplifier(amplifier) => amplifier.transmit(old field, @grid, @steps, @pump, rule)
+      :filter(filter) => filter.transmit(old field, @grid, rule)
       :absorber(absorber) => absorber.transmit(old field, @grid)
       :tap(tap) => tap.transmit(old field)
     })
   }
 
-  // Light only leaves a part if the edges of both windows allow it.
+  // Light only leaves a part if it obeys the rule at the edges of both windows.
   claim if succeeds {
-    is_allowed(result.samples, @grid) and is_allowed(result.into_spectrum(@grid).samples, @grid)
+    obeys_edge_rule(result.samples, @grid, rule)
+      and obeys_edge_rule(result.into_spectrum(@grid, rule).samples, @grid, rule)
   }
 
   leaving = match part {
-    :fiber(fiber) => fiber.transmit(field, @grid, @steps)
-    :amplifier(amplifier) => amplifier.transmit(field, @grid, @steps, @pump)
-    :filter(filter) => filter.transmit(field, @grid)
+    :fiber(fiber) => fiber.transmit(field, @grid, @steps, rule)
+    :amplifier(amplifier) => amplifier.transmit(field, @grid, @steps, @pump, rule)
+    :filter(filter) => filter.transmit(field, @grid, rule)
     :absorber(absorber) => absorber.transmit(field, @grid)
     :tap(tap) => tap.transmit(field)
   }
 
   // An absorber makes new colors too, so both windows are checked after every kind of part.
-  leaving.check_both_windows(@grid)
+  leaving.check_both_windows(@grid, rule)
   leaving
 }

@@ -34,8 +34,6 @@ pub fn compress(outcome: Outcome, design: Design, gdd_ps2: Finite) -> Compressed
 }
 
 fn measure(output: Snapshot, grid: Grid, gdd_ps2: Finite, faintest_pulse: F64) -> Compressed {
-  proved require not grid.is_lenient
-
   // The light that leaves is centered and measured just as the tap's is.
   claim if succeeds {
     leaving = transmit(output.field, grid, gdd_ps2)

@@ -53,11 +53,7 @@ fn Design.misfit(self, filter: Filter) -> LogLine? {
   }
 }
 
-pub fn Design.grid(self) -> Grid {
-  claim not result.is_lenient
-
-  Grid.new(@samples, @window_ps, @wavelength_nm)
-}
+pub fn Design.grid(self) -> Grid { Grid.new(@samples, @window_ps, @wavelength_nm) }
 
 pub fn Design.cavity(self, pump: F64) -> Cavity {
   // The parts stay as they were listed.

@@ -4,7 +4,7 @@ import json { Json }
 import math { tau }
 import ./complex { Complex, rotation }
 import ./grid { Grid, nm_per_thz }
-import ./light { Field, Invalid, Spectrum }
+import ./light { EdgeRule, Field, Invalid, Spectrum }
 import ./numbers { Finite, NonNegative, Positive, halving_keeps_order }
 
 pub data Fiber {
@@ -29,8 +29,14 @@ pub Fiber is Json
 pub Amplifier is Json
 pub StepLimits is Json
 
-pub fn Fiber.transmit(self, take field: Field, grid: Grid, limits: StepLimits) -> Field {
-  Medium.new(self, none, grid).propagate(field, grid, limits)
+pub fn Fiber.transmit(
+  self,
+  take field: Field,
+  grid: Grid,
+  limits: StepLimits,
+  rule: EdgeRule = :strict,
+) -> Field {
+  Medium.new(self, none, grid).propagate(field, grid, limits, rule)
 }
 
 pub fn Amplifier.transmit(
@@ -39,6 +45,7 @@ pub fn Amplifier.transmit(
   grid: Grid,
   limits: StepLimits,
   pump: F64,
+  rule: EdgeRule = :strict,
 ) -> Field {
   half_width_thz = @bandwidth_nm / nm_per_thz(grid.center_nm) / 2.0
   gain = Gain {
@@ -50,7 +57,7 @@ pub fn Amplifier.transmit(
     ),
   }
 
-  Medium.new(@fiber.value, gain, grid).propagate(field, grid, limits)
+  Medium.new(@fiber.value, gain, grid).propagate(field, grid, limits, rule)
 }
 
 // The natural logarithm of a ratio of powers.
@@ -89,7 +96,13 @@ fn Medium.new(fiber: Fiber, take gain: Gain?, grid: Grid) -> Medium {
   }
 }
 
-fn Medium.propagate(self, take input: Field, grid: Grid, limits: StepLimits) -> Field {
+fn Medium.propagate(
+  self,
+  take input: Field,
+  grid: Grid,
+  limits: StepLimits,
+  rule: EdgeRule,
+) -> Field {
   claim if light.check_edges failed _ { fails }
 
   // No step is longer than the designer allows, or than the fastest color needs to cross an edge.
@@ -110,7 +123,7 @@ fn Medium.propagate(self, take input: Field, grid: Grid, limits: StepLimits) -> 
   }
 
   var peak_w = peak_power(input.samples), remaining_m = @length_m
-  var spectrum = input.into_spectrum(grid)
+  var spectrum = input.into_spectrum(grid, rule)
   while remaining_m > 0.0 {
     // Darkness stays dark, and a loss that's enough to cause it may ask for billions more steps.
     energy_pj = spectrum.energy_pj(grid)
@@ -126,15 +139,15 @@ fn Medium.propagate(self, take input: Field, grid: Grid, limits: StepLimits) -> 
     proof halving_keeps_order(step_m, grid.edge_ps() / @max_delay_ps_per_m)
     half_step = @linear_factors(spectrum, step_m / 2.0, grid)
     multiply(edit spectrum.samples, half_step)
-    var field = spectrum.into_field(grid)
+    var field = spectrum.into_field(grid, rule)
     peak_w = peak_power(field.samples)
     apply_kerr(edit field.samples, @kerr_per_w_m * step_m)
-    spectrum = field.into_spectrum(grid)
+    spectrum = field.into_spectrum(grid, rule)
     multiply(edit spectrum.samples, half_step)
     remaining_m -= step_m
   }
 
-  spectrum.into_field(grid)
+  spectrum.into_field(grid, rule)
 }
 
 // A step's length varies smoothly with the light. If a fiber were cut into a whole number of equal

@@ -13,14 +13,11 @@ pub type Grid {
   pub readonly window_ps: F64,
   pub readonly center_nm: F64,
   pub readonly plan: Plan,
-  pub readonly is_lenient: Bool = false,  // Whether light of under one photon may be at an edge.
 }
 
 pub fn Grid.new(size: Size, window_ps: F64, center_nm: F64) -> Grid {
   Grid { size, window_ps, center_nm, plan: Plan.new(size) }
 }
-
-pub fn Grid.lenient(self) -> Grid { Grid { ..self, is_lenient: true } }
 
 pub fn Grid.photon_pj(self) -> F64 { planck_pj_per_thz * frequency_thz(@center_nm) }
 

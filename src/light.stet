@@ -17,6 +17,10 @@ pub type Invalid = time_edge | frequency_edge | overflow
 
 pub Invalid is Json
 
+// What may be at an edge. Every check is strict unless it's told otherwise, which only happens when
+// a failed trip is tried again.
+pub type EdgeRule = strict | excuses_faint_light
+
 // Light has reached the edge once the two edges of a window hold more than this share of it.
 const max_edge_share = 1e-4
 
@@ -38,30 +42,39 @@ pub spec fn is_under_one_photon(samples: [Complex], grid: Grid) -> Bool {
   total_power(samples) * grid.sample_ps() < grid.photon_pj()
 }
 
-pub spec fn is_allowed(samples: [Complex], grid: Grid) -> Bool {
+pub spec fn obeys_edge_rule(samples: [Complex], grid: Grid, rule: EdgeRule) -> Bool {
   is_clear_of_edges(samples)
-    or (grid.is_lenient and total_power(samples).is_finite() and is_under_one_photon(samples, grid))
+    or (rule is :excuses_faint_light
+      and total_power(samples).is_finite()
+      and is_under_one_photon(samples, grid))
 }
 
-fn check_edges(samples: [Complex], edge: Invalid, grid: Grid) {
-  claim succeeds == is_allowed(samples, grid)
+// Light is faint if all of it, whose samples add up to `total_w`, is less than one photon.
+pub fn is_faint(total_w: F64, grid: Grid) -> Bool { total_w * grid.sample_ps() < grid.photon_pj() }
+
+fn check_edges(samples: [Complex], edge: Invalid, grid: Grid, rule: EdgeRule) {
+  claim succeeds == obeys_edge_rule(samples, grid, rule)
 
   total = total_power(samples)
   if not total.is_finite() { fail Invalid.overflow }
   is_clear = edge_power(samples) <= max_edge_share * total
-  is_excused = grid.is_lenient and total * grid.sample_ps() < grid.photon_pj()
+  is_excused = rule is :excuses_faint_light and is_faint(total, grid)
   if not is_clear and not is_excused { fail edge }
 }
 
-pub fn Field.check(self, grid: Grid) { check_edges(@samples, :time_edge, grid) }
-pub fn Spectrum.check(self, grid: Grid) { check_edges(@samples, :frequency_edge, grid) }
+fn Field.check(self, grid: Grid, rule: EdgeRule) { check_edges(@samples, :time_edge, grid, rule) }
 
-pub fn Field.check_both_windows(self, grid: Grid) {
+fn Spectrum.check(self, grid: Grid, rule: EdgeRule) {
+  check_edges(@samples, :frequency_edge, grid, rule)
+}
+
+pub fn Field.check_both_windows(self, grid: Grid, rule: EdgeRule) {
   claim if succeeds {
-    is_allowed(@samples, grid) and is_allowed(@into_spectrum(grid).samples, grid)
+    obeys_edge_rule(@samples, grid, rule)
+      and obeys_edge_rule(@into_spectrum(grid, rule).samples, grid, rule)
   }
 
-  _ = (copy self).into_spectrum(grid)
+  _ = (copy self).into_spectrum(grid, rule)
 }
 
 pub fn Field.energy_pj(self, grid: Grid) -> F64 { total_power(@samples) * grid.sample_ps() }
@@ -109,14 +122,14 @@ pub fn Field.scaled(self, ratio: F64) -> Field {
 }
 
 // Both conversions check both windows, so light is watched at every step inside a fiber too.
-pub fn Field.into_spectrum(take self, grid: Grid) -> Spectrum {
+pub fn Field.into_spectrum(take self, grid: Grid, rule: EdgeRule = :strict) -> Spectrum {
   claim if succeeds {
-    is_allowed(old @samples, grid) and is_allowed(result.samples, grid)
+    obeys_edge_rule(old @samples, grid, rule) and obeys_edge_rule(result.samples, grid, rule)
   }
 
-  @check(grid)
+  @check(grid, rule)
   spectrum = @into_spectrum_unchecked(grid)
-  spectrum.check(grid)
+  spectrum.check(grid, rule)
   spectrum
 }
 
@@ -127,14 +140,14 @@ fn Field.into_spectrum_unchecked(take self, grid: Grid) -> Spectrum {
   Spectrum { samples }
 }
 
-pub fn Spectrum.into_field(take self, grid: Grid) -> Field {
+pub fn Spectrum.into_field(take self, grid: Grid, rule: EdgeRule = :strict) -> Field {
   claim if succeeds {
-    is_allowed(old @samples, grid) and is_allowed(result.samples, grid)
+    obeys_edge_rule(old @samples, grid, rule) and obeys_edge_rule(result.samples, grid, rule)
   }
 
-  @check(grid)
+  @check(grid, rule)
   field = @into_field_unchecked(grid)
-  field.check(grid)
+  field.check(grid, rule)
   field
 }
 
@@ -172,7 +185,7 @@ pub fn average(samples: [Complex], value_at: fn(Int) -> F64) -> F64? {
 // Moves the time window so that the light's center of energy is in its middle. A pulse that only
 // drifts then keeps its place and its shape. The window moves by at most an edge's width at a
 // time, so that no light can skip the edge and wrap around unseen.
-pub fn Field.centered(take self, grid: Grid) -> Field {
+pub fn Field.centered(take self, grid: Grid, rule: EdgeRule = :strict) -> Field {
   claim if check_edges failed _ { fails }
 
   var remaining_ps = average(@samples, at => grid.time_ps(at)) else return self
@@ -181,7 +194,7 @@ pub fn Field.centered(take self, grid: Grid) -> Field {
   var field = self
   while remaining_ps != 0.0 {
     move_ps = remaining_ps.clamp(-grid.edge_ps(), grid.edge_ps())
-    field = field.into_spectrum(grid).moved(move_ps, grid).into_field(grid)
+    field = field.into_spectrum(grid, rule).moved(move_ps, grid).into_field(grid, rule)
     remaining_ps -= move_ps
   }
 

@@ -29,25 +29,25 @@ test "the edge is the outer sixteenth, and may hold one part in ten thousand" {
   samples[at].im = share.sqrt()
   (field, grid) = (Field { samples }, Grid.new(64, 32.0, 1550.0))
   if share > 1e-4 and (at < 4 or at >= 60) {
-    expect field.check(grid) fails :time_edge
+    expect field.check(grid, :strict) fails :time_edge
   } else {
-    field.check(grid)
+    field.check(grid, :strict)
   }
 }
 
 test "a field that has overflowed is refused" {
   value = each(F64.nan(), F64.infinity(), 1e200)
   expect field_of(test_grid(), time => if time == 0.0 { value } else { 0.0 })
-    .check(each(test_grid(), test_grid().lenient())) fails :overflow
+    .check(test_grid(), each(EdgeRule.all)) fails :overflow
 }
 
-test "only a lenient grid allows light at an edge, and only under one photon in all" {
+test "light at an edge is only excused if the rule says so, and it's under one photon in all" {
   // A photon is 1.2816e-7 pJ, and about half of this pulse is at the edge.
   grid = test_grid()
   pulse = gaussian_of_energy(grid, 1.0, at_ps: 14.0)
-  expect pulse.scaled(1.28e-7).check(grid.lenient()) succeeds
-  expect pulse.scaled(1.29e-7).check(grid.lenient()) fails :time_edge
-  expect pulse.scaled(1e-100).check(grid) fails :time_edge
+  expect pulse.scaled(1.28e-7).check(grid, :excuses_faint_light) succeeds
+  expect pulse.scaled(1.29e-7).check(grid, :excuses_faint_light) fails :time_edge
+  expect pulse.scaled(1e-100).check(grid, :strict) fails :time_edge
 }
 
 test "centering undoes a drift, even of part of a sample" {

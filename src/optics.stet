@@ -1,7 +1,7 @@
 // The parts that have no length: filters, absorbers and the output tap.
 import json { Json }
 import ./grid { Grid, frequency_thz, nm_per_thz }
-import ./light { Field }
+import ./light { EdgeRule, Field }
 import ./numbers { Fraction, NonNegative, Positive, Share }
 
 pub data Filter {
@@ -34,15 +34,15 @@ pub fn Filter.band(self, cavity_nm: F64) -> Band {
   }
 }
 
-pub fn Filter.transmit(self, take field: Field, grid: Grid) -> Field {
+pub fn Filter.transmit(self, take field: Field, grid: Grid, rule: EdgeRule = :strict) -> Field {
   Band { center_thz, half_width_thz } = @band(grid.center_nm)
-  var spectrum = field.into_spectrum(grid)
+  var spectrum = field.into_spectrum(grid, rule)
   for at, edit sample in spectrum.samples {
     detuning = (grid.offset_thz(at) - center_thz).abs() / half_width_thz
     sample = sample * (-detuning.pow(2.0 * @order) / 2.0).exp2()
   }
 
-  spectrum.into_field(grid)
+  spectrum.into_field(grid, rule)
 }
 
 // The loss q follows recovery dq/dt = depth - q (1 + power / saturation). That's solved exactly

@@ -4,7 +4,7 @@ import ./complex { Complex }
 import ./design { Design }
 import ./grid { Grid }
 import ./hold { Hold, Settling, has_held_since }
-import ./light { Field, Invalid, is_allowed, is_under_one_photon }
+import ./light { EdgeRule, Field, Invalid, is_faint, is_under_one_photon, obeys_edge_rule }
 import ./noise { Noise }
 import ./profile
 import ./snapshot { Figures, Snapshot }
@@ -205,8 +205,8 @@ pub fn simulate_from(design: Design, pump: F64, seed: Int, carried: Field?) -> E
   // The edges are watched from the starting light on. Faint light is only allowed there once a trip
   // has failed, which a failed check always makes it do.
   claim before advance(_, _, _, is_first) { is_first == (advance never called) }
-  claim before light.check_edges(_, _, used) {
-    identical(used, if make_trip failed _ { design.grid().lenient() } else { design.grid() })
+  claim before light.check_edges(_, _, used, rule) {
+    identical(used, design.grid()) and (rule is :excuses_faint_light) == (make_trip failed _)
   }
 
   // A run has no trip after such a one. It's invalid, unless that trip then passed every check and
@@ -280,12 +280,13 @@ data Progress { next: Field, output: Snapshot, has_died: Bool }
 // fails is worked out again with light of under one photon allowed at the edges, and that counts
 // only if the light dies on it.
 fn advance(cavity: Cavity, field: Field, settling: Settling, is_first: Bool) -> Progress {
-  // The trip is one in this cavity, unless that failed and the light dies in a lenient one.
-  claim before make_trip(used, start, used_settling, checks_start) {
-    identical(used, if make_trip failed _ { cavity.lenient() } else { cavity })
+  // Both tries are the same trip, and only the second excuses anything.
+  claim before make_trip(used, start, used_settling, checks_start, rule) {
+    identical(used, cavity)
       and identical(start, field)
       and identical(used_settling, settling)
       and checks_start == is_first
+      and (rule is :excuses_faint_light) == (make_trip failed _)
   }
 
   claim if succeeds { last make_trip returned trip and identical(trip, result) }
@@ -296,50 +297,65 @@ fn advance(cavity: Cavity, field: Field, settling: Settling, is_first: Bool) -> 
     make_trip failed _ and every make_trip returned trip { not trip.has_died }
   }
 
-  make_trip(cavity, field, settling, is_first) catch reason {
-    trip = make_trip(cavity.lenient(), field, settling, is_first) catch _ { fail reason }
+  make_trip(cavity, field, settling, is_first, :strict) catch reason {
+    trip = make_trip(cavity, field, settling, is_first, :excuses_faint_light) catch _ {
+      fail reason
+    }
+
     if not trip.has_died { fail reason }
     trip
   }
 }
 
 // Makes one round trip, and lets the time window follow the light.
-fn make_trip(cavity: Cavity, field: Field, settling: Settling, is_first: Bool) -> Progress {
+fn make_trip(
+  cavity: Cavity,
+  field: Field,
+  settling: Settling,
+  is_first: Bool,
+  rule: EdgeRule,
+) -> Progress {
   claim if succeeds { Cavity.round_trip.calls.size == 1 }
-  claim before Cavity.round_trip(used, start) {
-    identical(used, cavity) and identical(start, field)
+  claim before Cavity.round_trip(used, start, used_rule) {
+    identical(used, cavity) and identical(start, field) and used_rule == rule
   }
 
   // What stayed in the cavity goes on, and what left by the tap is measured.
   claim if succeeds {
     last Cavity.round_trip returned trip
-      and identical(result.next, trip.circulating.centered(cavity.grid))
-      and identical(result.output, Snapshot.of(trip.output, cavity.grid, settling.faintest_pulse))
+      and identical(result.next, trip.circulating.centered(cavity.grid, rule))
+      and identical(
+        result.output,
+        Snapshot.of(trip.output, cavity.grid, settling.faintest_pulse, rule),
+      )
   }
 
   claim if succeeds and result.has_died {
     is_under_one_photon(result.next.samples, cavity.grid)
       and not has_growing_color(
-        field.into_spectrum(cavity.grid).samples,
-        result.next.into_spectrum(cavity.grid).samples,
+        field.into_spectrum(cavity.grid, rule).samples,
+        result.next.into_spectrum(cavity.grid, rule).samples,
       )
   }
 
   claim if light.check_edges failed _ { fails }
-  claim before light.check_edges(_, _, used) { identical(used, cavity.grid) }
+  claim before light.check_edges(_, _, used, used_rule) {
+    identical(used, cavity.grid) and used_rule == rule
+  }
+
   claim if succeeds and is_first {
-    is_allowed(field.samples, cavity.grid)
-      and is_allowed(field.into_spectrum(cavity.grid).samples, cavity.grid)
+    obeys_edge_rule(field.samples, cavity.grid, rule)
+      and obeys_edge_rule(field.into_spectrum(cavity.grid, rule).samples, cavity.grid, rule)
   }
 
   // The starting light gets no grace, though the cavity's first part might dim its edges.
-  if is_first { field.check_both_windows(cavity.grid) }
+  if is_first { field.check_both_windows(cavity.grid, rule) }
 
-  trip = cavity.round_trip(field)
-  output = Snapshot.of(trip.output, cavity.grid, settling.faintest_pulse)
-  next = trip.circulating.centered(cavity.grid)
+  trip = cavity.round_trip(field, rule)
+  output = Snapshot.of(trip.output, cavity.grid, settling.faintest_pulse, rule)
+  next = trip.circulating.centered(cavity.grid, rule)
 
-  has_died = is_dying_out(field, next, cavity.grid)
+  has_died = is_dying_out(field, next, cavity.grid, rule)
 
   // A dark output is only believed of a cavity whose light has died.
   if output.has_underflowed() and not has_died { fail Invalid.overflow }
@@ -350,19 +366,19 @@ fn make_trip(cavity: Cavity, field: Field, settling: Settling, is_first: Bool) -
 // Less than one photon is left, and none of its colors is growing. The total may fall while some
 // grow, as when a filter trims the noise. In light this faint the colors don't affect each other,
 // so one that lost on this trip will lose on every trip.
-fn is_dying_out(before: Field, after: Field, grid: Grid) -> Bool {
+fn is_dying_out(before: Field, after: Field, grid: Grid, rule: EdgeRule = :strict) -> Bool {
   claim if succeeds and result {
     is_under_one_photon(after.samples, grid)
       and not has_growing_color(
-        before.into_spectrum(grid).samples,
-        after.into_spectrum(grid).samples,
+        before.into_spectrum(grid, rule).samples,
+        after.into_spectrum(grid, rule).samples,
       )
   }
 
-  is_faint = after.energy_pj(grid) < grid.photon_pj()
-  if not is_faint { return false }
+  if not is_faint(light.total_power(after.samples), grid) { return false }
 
-  (earlier, later) = ((copy before).into_spectrum(grid), (copy after).into_spectrum(grid))
+  (earlier, later) =
+    ((copy before).into_spectrum(grid, rule), (copy after).into_spectrum(grid, rule))
 
   // Far below this, a color holds only rounding errors, which rise and fall at random.
   negligible = F64.epsilon() * light.total_power(later.samples)

@@ -2,7 +2,7 @@
 import json { Json }
 import math
 import ./grid { Grid, nm_per_thz }
-import ./light { Field, Invalid }
+import ./light { EdgeRule, Field, Invalid }
 import ./pedestal
 import ./profile
 
@@ -14,11 +14,16 @@ pub data Snapshot {
   field: Field,  // The light itself, which gives both curves between their samples.
 }
 
-pub fn Snapshot.of(take output: Field, grid: Grid, faintest_pulse: F64) -> Snapshot {
+pub fn Snapshot.of(
+  take output: Field,
+  grid: Grid,
+  faintest_pulse: F64,
+  rule: EdgeRule = :strict,
+) -> Snapshot {
   // Every measurement is of this light, once it's centered.
   claim if succeeds {
-    seen = (old output).centered(grid)
-    colors = seen.into_spectrum(grid).samples
+    seen = (old output).centered(grid, rule)
+    colors = seen.into_spectrum(grid, rule).samples
     identical(result.field, seen)
       and identical(result.energy_pj, seen.energy_pj(grid))
       and identical(result.powers_w, seen.samples.map(sample => sample.power()))
@@ -36,7 +41,7 @@ pub fn Snapshot.of(take output: Field, grid: Grid, faintest_pulse: F64) -> Snaps
     (result.pulses >= 2) == profile.has_two_pulses(result.powers_w, faintest_pulse)
   }
 
-  field = output.centered(grid)
+  field = output.centered(grid, rule)
   energy_pj = field.energy_pj(grid)
   powers_w = field.powers_w()
 
@@ -46,7 +51,7 @@ pub fn Snapshot.of(take output: Field, grid: Grid, faintest_pulse: F64) -> Snaps
 
   density = grid.sample_ps() / grid.sample_thz()
   spectrum_pj_per_thz =
-    (copy field).into_spectrum(grid).samples.map(sample => sample.power() * density)
+    (copy field).into_spectrum(grid, rule).samples.map(sample => sample.power() * density)
   is_finite = energy_pj.is_finite() and math.sum(spectrum_pj_per_thz).is_finite()
   if not is_finite { fail Invalid.overflow }
 
