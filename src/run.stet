@@ -1,14 +1,13 @@
 // Sends light around a cavity until it settles, dies away, reaches an edge or runs out of trips.
-import ./cavity { Cavity }
-import ./complex { Complex }
 import ./design { Design }
 import ./grid { Grid }
 import ./hold { Hold, Settling, has_held_since }
-import ./light { EdgeRule, Field, Invalid, is_faint, is_under_one_photon, obeys_edge_rule }
+import ./light { Field, Invalid, is_under_one_photon }
 import ./noise { Noise }
 import ./profile
 import ./snapshot { Figures, Snapshot }
 import ./trend { Breathing, Reading, Split, is_mostly_split, late_counts, split_trips }
+import ./trip { Progress, trip_with_retry }
 
 pub type Behavior =
   | stable
@@ -91,14 +90,6 @@ pub fn Outcome.split(self) -> Split? {
   }
 }
 
-// Some color has more power than it had, and too much to be a rounding error.
-spec fn has_growing_color(earlier: [Complex], later: [Complex]) -> Bool {
-  any at in 0..min(earlier.size, later.size) {
-    later[at].power() > earlier[at].power()
-      and later[at].power() > F64.epsilon() * light.total_power(later)
-  }
-}
-
 // A run from the seed's noise.
 pub fn simulate(design: Design, pump: F64, seed: Int) -> Outcome uses nothing {
   claim identical(result, simulate_from(design, pump, seed, none).outcome)
@@ -118,15 +109,15 @@ pub fn simulate_from(design: Design, pump: F64, seed: Int, carried: Field?) -> E
     finding.output.pulses == 1
       and any Hold.observe(judge, output) returned true {
         identical(output, finding.output)
-          and judge.seen.size == advance.calls.size
+          and judge.seen.size == trip_with_retry.calls.size
           and has_held_since(judge.seen, judge.seen.size - 1 - judge.held_trips, design.settling)
       }
   }
 
   // A run ends as soon as its output has held, or at its limit. One pulse that has held is then
   // called stable, unless it has died away.
-  claim before advance(_) {
-    not (Hold.observe returned true) and advance.calls.size < design.settling.max_trips
+  claim before trip_with_retry(_) {
+    not (Hold.observe returned true) and trip_with_retry.calls.size < design.settling.max_trips
   }
 
   claim if result.outcome is :valid(finding)
@@ -135,19 +126,19 @@ pub fn simulate_from(design: Design, pump: F64, seed: Int, carried: Field?) -> E
     finding.behavior is :stable | :collapsed
   }
 
-  claim if result.outcome is :valid(finding) { finding.history.size == advance.calls.size }
+  claim if result.outcome is :valid(finding) { finding.history.size == trip_with_retry.calls.size }
 
-  // Light is only said to have died away if less than a photon of it is left. `make_trip` claims
+  // Light is only said to have died away if less than a photon of it is left. `try_trip` claims
   // that none of its colors was growing.
   claim if result.outcome is :valid(finding) and finding.behavior is :collapsed {
-    last make_trip returned trip
+    last trip.try_trip returned trip
       and trip.has_died
       and is_under_one_photon(trip.next.samples, design.grid())
   }
 
   // Light that has neither held nor died gets every trip that it's allowed.
   claim if result.outcome is :valid(finding) and finding.behavior is not :collapsed {
-    Hold.observe returned true or advance.calls.size == design.settling.max_trips
+    Hold.observe returned true or trip_with_retry.calls.size == design.settling.max_trips
   }
 
   // Several pulses are only called steady if they've held.
@@ -178,44 +169,47 @@ pub fn simulate_from(design: Design, pump: F64, seed: Int, carried: Field?) -> E
   }
 
   // Every trip is made in the designer's cavity, at this pump, and measured by their settings.
-  claim before advance(used, _, settling) {
+  claim before trip_with_retry(used, _, settling) {
     identical(used, design.cavity(pump)) and identical(settling, design.settling)
   }
 
   // The first trip starts from this seed's noise or the stirred light, and each other from where
   // the last one ended.
-  claim before advance(_, start) {
-    (advance never called and identical(start, match carried {
+  claim before trip_with_retry(_, start) {
+    (trip_with_retry never called and identical(start, match carried {
       some(field) => design.noise.stir(field, design.grid(), seed)
       none => design.noise.burst(design.grid(), seed)
-    })) or (last advance returned trip and identical(trip.next, start))
+    })) or (last trip_with_retry returned trip and identical(trip.next, start))
   }
 
   // Every run but a collapsed or invalid one leaves light, which is where its last trip ended.
   claim (result.next is none) == (result.outcome.verdict() is "collapsed" | "invalid")
-  claim if result.next is some(field) { last advance returned trip and identical(trip.next, field) }
+  claim if result.next is some(field) {
+    last trip_with_retry returned trip and identical(trip.next, field)
+  }
 
   // Each trip's output is judged exactly once, so no trip is skipped or counted twice.
   claim before Hold.observe(_, output) {
-    advance.calls.size == Hold.observe.calls.size + 1
-      and last advance returned trip
+    trip_with_retry.calls.size == Hold.observe.calls.size + 1
+      and last trip_with_retry returned trip
       and identical(trip.output, output)
   }
 
   // The edges are watched from the starting light on. Faint light is only allowed there once a trip
   // has failed, which a failed check always makes it do.
-  claim before advance(_, _, _, is_first) { is_first == (advance never called) }
+  claim before trip_with_retry(_, _, _, is_first) { is_first == (trip_with_retry never called) }
+
   claim before light.check_edges(_, _, used, rule) {
-    identical(used, design.grid()) and (rule is :excuses_faint_light) == (make_trip failed _)
+    identical(used, design.grid()) and (rule is :excuses_faint_light) == (trip.try_trip failed _)
   }
 
   // A run has no trip after such a one. It's invalid, unless that trip then passed every check and
   // the light died on it.
-  claim before advance(_) { not (make_trip failed _) }
-  claim (result.outcome is :invalid(_, _, _)) == (advance failed _)
-  claim if make_trip failed _ or light.check_edges failed _ {
+  claim before trip_with_retry(_) { not (trip.try_trip failed _) }
+  claim (result.outcome is :invalid(_, _, _)) == (trip_with_retry failed _)
+  claim if trip.try_trip failed _ or light.check_edges failed _ {
     result.outcome is :invalid(_, _, _)
-      or (result.outcome.verdict() == "collapsed" and last make_trip returned _)
+      or (result.outcome.verdict() == "collapsed" and last trip.try_trip returned _)
   }
 
   // The compressor is never blamed for what happens here.
@@ -231,11 +225,18 @@ pub fn simulate_from(design: Design, pump: F64, seed: Int, carried: Field?) -> E
   var field = starting_light(design.noise, cavity.grid, seed, carried)
   var hold = Hold.new(design.settling), history = List<Reading>()
   loop {
-    invariant hold.seen.size == advance.calls.size and identical(hold.settling, design.settling)
-    invariant history.size == advance.calls.size and history.size < design.settling.max_trips
+    invariant hold.seen.size == trip_with_retry.calls.size
+      and identical(hold.settling, design.settling)
+    invariant history.size == trip_with_retry.calls.size
+      and history.size < design.settling.max_trips
     invariant every at, reading in history { reading.pulses == hold.seen[at].pulses }
 
-    progress = advance(cavity, field, design.settling, is_first: history.is_empty()) catch reason {
+    progress = trip_with_retry(
+      cavity,
+      field,
+      design.settling,
+      is_first: history.is_empty(),
+    ) catch reason {
       return Ending { outcome: :invalid(reason, history.size + 1, :cavity), next: none }
     }
 
@@ -271,122 +272,6 @@ pub fn simulate_from(design: Design, pump: F64, seed: Int, carried: Field?) -> E
 
 fn starting_light(noise: Noise, grid: Grid, seed: Int, carried: Field?) -> Field {
   if carried is some(field) { noise.stir(field, grid, seed) } else { noise.burst(grid, seed) }
-}
-
-// The light that starts the next trip, and what this one showed.
-data Progress { next: Field, output: Snapshot, has_died: Bool }
-
-// What's left of dying light may be only rounding errors, which fill both windows. So a trip that
-// fails is worked out again with light of under one photon allowed at the edges, and that counts
-// only if the light dies on it.
-fn advance(cavity: Cavity, field: Field, settling: Settling, is_first: Bool) -> Progress {
-  // Both tries are the same trip, and only the second excuses anything.
-  claim before make_trip(used, start, used_settling, checks_start, rule) {
-    identical(used, cavity)
-      and identical(start, field)
-      and identical(used_settling, settling)
-      and checks_start == is_first
-      and (rule is :excuses_faint_light) == (make_trip failed _)
-  }
-
-  claim if succeeds { last make_trip returned trip and identical(trip, result) }
-  claim if succeeds and (make_trip failed _ or light.check_edges failed _) { result.has_died }
-
-  // It only fails if the light wasn't seen to die.
-  claim if fails {
-    make_trip failed _ and every make_trip returned trip { not trip.has_died }
-  }
-
-  make_trip(cavity, field, settling, is_first, :strict) catch reason {
-    trip = make_trip(cavity, field, settling, is_first, :excuses_faint_light) catch _ {
-      fail reason
-    }
-
-    if not trip.has_died { fail reason }
-    trip
-  }
-}
-
-// Makes one round trip, and lets the time window follow the light.
-fn make_trip(
-  cavity: Cavity,
-  field: Field,
-  settling: Settling,
-  is_first: Bool,
-  rule: EdgeRule,
-) -> Progress {
-  claim if succeeds { Cavity.round_trip.calls.size == 1 }
-  claim before Cavity.round_trip(used, start, used_rule) {
-    identical(used, cavity) and identical(start, field) and used_rule == rule
-  }
-
-  // What stayed in the cavity goes on, and what left by the tap is measured.
-  claim if succeeds {
-    last Cavity.round_trip returned trip
-      and identical(result.next, trip.circulating.centered(cavity.grid, rule))
-      and identical(
-        result.output,
-        Snapshot.of(trip.output, cavity.grid, settling.faintest_pulse, rule),
-      )
-  }
-
-  claim if succeeds and result.has_died {
-    is_under_one_photon(result.next.samples, cavity.grid)
-      and not has_growing_color(
-        field.into_spectrum(cavity.grid, rule).samples,
-        result.next.into_spectrum(cavity.grid, rule).samples,
-      )
-  }
-
-  claim if light.check_edges failed _ { fails }
-  claim before light.check_edges(_, _, used, used_rule) {
-    identical(used, cavity.grid) and used_rule == rule
-  }
-
-  claim if succeeds and is_first {
-    obeys_edge_rule(field.samples, cavity.grid, rule)
-      and obeys_edge_rule(field.into_spectrum(cavity.grid, rule).samples, cavity.grid, rule)
-  }
-
-  // The starting light gets no grace, though the cavity's first part might dim its edges.
-  if is_first { field.check_both_windows(cavity.grid, rule) }
-
-  trip = cavity.round_trip(field, rule)
-  output = Snapshot.of(trip.output, cavity.grid, settling.faintest_pulse, rule)
-  next = trip.circulating.centered(cavity.grid, rule)
-
-  has_died = is_dying_out(field, next, cavity.grid, rule)
-
-  // A dark output is only believed of a cavity whose light has died.
-  if output.has_underflowed() and not has_died { fail Invalid.overflow }
-
-  Progress { next, output, has_died }
-}
-
-// Less than one photon is left, and none of its colors is growing. The total may fall while some
-// grow, as when a filter trims the noise. In light this faint the colors don't affect each other,
-// so one that lost on this trip will lose on every trip.
-fn is_dying_out(before: Field, after: Field, grid: Grid, rule: EdgeRule = :strict) -> Bool {
-  claim if succeeds and result {
-    is_under_one_photon(after.samples, grid)
-      and not has_growing_color(
-        before.into_spectrum(grid, rule).samples,
-        after.into_spectrum(grid, rule).samples,
-      )
-  }
-
-  if not is_faint(light.total_power(after.samples), grid) { return false }
-
-  (earlier, later) =
-    ((copy before).into_spectrum(grid, rule), (copy after).into_spectrum(grid, rule))
-
-  // Far below this, a color holds only rounding errors, which rise and fall at random.
-  negligible = F64.epsilon() * light.total_power(later.samples)
-  for at, color in later.samples {
-    if color.power() > max(earlier.samples[at].power(), negligible) { return false }
-  }
-
-  true
 }
 
 // A second pulse or an oscillation may last for hundreds of trips and then fade, so these are only

@@ -122,13 +122,6 @@ test "an output that underflows invalidates the run, unless the light has died" 
   expect simulate(blocked, 1.0, 1) is :valid(finding) and finding.behavior == :collapsed
 }
 
-test "less than a photon isn't dead while it's growing" {
-  (before_pj, after_pj, has_died) =
-    each((1.3e-7, 1.2e-7, true), (0.0, 0.0, true), (1e-8, 1.2e-7, false), (1.0, 1.3e-7, false))
-  pulse = gaussian_of_energy(test_grid(), 1.0)
-  expect is_dying_out(pulse.scaled(before_pj), pulse.scaled(after_pj), test_grid()) == has_died
-}
-
 test "a pair that keeps moving is still a pair" {
   history =
     List.filled_by(40, trip => Reading { energy_pj: F64(5 + trip % 2), peak_w: 1.0, pulses: 2 })
