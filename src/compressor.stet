@@ -5,7 +5,7 @@ import ./fiber { Fiber, StepLimits }
 import ./grid { Grid }
 import ./light { Field, Invalid, is_clear_of_edges }
 import ./numbers { Finite }
-import ./run { Outcome }
+import ./outcome { Outcome }
 import ./snapshot { Snapshot }
 
 pub data Compressed { gdd_ps2: F64, duration_ps: F64, peak_w: F64, pedestal_share: F64 }

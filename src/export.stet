@@ -3,8 +3,8 @@ import format { Flat }
 import json { Json }
 import ./compressor { Compressed }
 import ./grid { Grid }
+import ./outcome { Finding, Outcome }
 import ./ramp { Ramp, Start, Step, Way }
-import ./run { Finding, Outcome }
 import ./summary { Summary }
 import ./sweep { Level }
 import ./trend { Reading }

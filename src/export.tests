@@ -1,6 +1,6 @@
-import ./outcomes { made_up_outcome, oscillation }
-import ./run { Behavior }
+import ./made_up { made_up_outcome, oscillation }
 import ./shapes { test_grid, unequal_pair }
+import ./verdict { Behavior }
 
 const two_trips: List<Reading> = [
   Reading { energy_pj: 1.0, peak_w: 2.0, pulses: 3 },

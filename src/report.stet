@@ -4,13 +4,14 @@ import ./compressor { Compressed }
 import ./design { Design }
 import ./grid { Grid }
 import ./light { Invalid }
+import ./outcome { Outcome }
 import ./plot
 import ./profile
 import ./ramp { Ramp, Step }
-import ./run { Behavior, Outcome, Place }
 import ./snapshot { Figures, Snapshot }
 import ./summary { Summary }
 import ./sweep { Level }
+import ./verdict { Behavior, Place }
 
 pub fn of_run(design: Design, outcome: Outcome, compressed: Compressed? = none) -> Text {
   grid = design.grid()

@@ -1,6 +1,6 @@
 import ./lasers { quick_laser }
 import ./light { Field }
-import ./outcomes { history_of, made_up_outcome, oscillation }
+import ./made_up { history_of, made_up_outcome, oscillation }
 import ./shapes { gaussian, test_grid, unequal_pair }
 
 // The report on a run that ended with this light, on its third trip.

@@ -3,13 +3,13 @@ import ./design
 import ./export
 import ./grid { frequency_thz }
 import ./lasers { quick_laser }
-import ./outcomes { history_of, made_up_outcome, oscillation }
+import ./made_up { history_of, made_up_outcome, oscillation }
 import ./ramp { Ramp, Step }
 import ./report
-import ./run { Behavior }
 import ./shapes { added, detuned, gaussian }
 import ./summary { Summary }
 import ./sweep { Level }
+import ./verdict { Behavior }
 
 type PulseCount = Int where 1 <= it <= 4
 

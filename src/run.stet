@@ -1,94 +1,14 @@
 // Sends light around a cavity until it settles, dies away, reaches an edge or runs out of trips.
 import ./design { Design }
 import ./grid { Grid }
-import ./hold { Hold, Settling, has_held_since }
-import ./light { Field, Invalid, is_under_one_photon }
+import ./hold { Hold, has_held_since }
+import ./light { Field, is_under_one_photon }
 import ./noise { Noise }
+import ./outcome { Finding, Outcome }
 import ./profile
-import ./snapshot { Figures, Snapshot }
-import ./trend { Breathing, Reading, Split, is_mostly_split, late_counts, split_trips }
+import ./trend { Reading, is_mostly_split }
 import ./trip { Progress, trip_with_retry }
-
-pub type Behavior =
-  | stable
-  | multiple(fewest: Int, most: Int, has_held: Bool)
-  | breathing(Breathing)
-  | collapsed
-  | unsettled
-
-// `output` is the last trip's, and `history` has a reading for each trip.
-pub data Finding { behavior: Behavior, output: Snapshot, history: List<Reading> }
-
-// Where a run became invalid.
-pub type Place = cavity | compressor
-
-// An invalid run holds no light, so nothing can be reported from it.
-pub type Outcome = valid(Finding) | invalid(reason: Invalid, trip: Int, place: Place)
-
-pub fn Outcome.trips(self) -> Int {
-  match self {
-    :valid(finding) => finding.history.size
-    :invalid(_, trip, _) => trip
-  }
-}
-
-pub fn Outcome.verdict(self) -> Str {
-  claim (result == "stable") == (self is :valid(found) and found.behavior is :stable)
-  claim (result == "breathing") == (self is :valid(found) and found.behavior is :breathing(_))
-  claim (result == "unsettled") == (self is :valid(found) and found.behavior is :unsettled)
-  claim (result == "double") == (self is :valid(found) and found.behavior is :multiple(_, 2, _))
-  claim (result == "multiple")
-    == (self is :valid(found) and found.behavior is :multiple(_, most, _) and most != 2)
-  claim (result == "collapsed") == (self is :valid(found) and found.behavior is :collapsed)
-  claim (result == "invalid") == (self is :invalid(_, _, _))
-
-  :valid(finding) = self else return "invalid"
-  match finding.behavior {
-    :stable => "stable"
-    :multiple(_, most, _) => if most == 2 { "double" } else { "multiple" }
-    :breathing(_) => "breathing"
-    :collapsed => "collapsed"
-    :unsettled => "unsettled"
-  }
-}
-
-pub fn Outcome.figures(self, grid: Grid) -> Figures? {
-  // Only a stable pulse has figures, and they're those of the output that was judged.
-  claim (result is not none) == (self is :valid(found) and found.behavior is :stable)
-  claim if result is some(figures) and self is :valid(found) {
-    identical(figures, found.output.figures(grid))
-  }
-
-  if self is :valid(finding) and finding.behavior is :stable {
-    finding.output.figures(grid)
-  } else {
-    none
-  }
-}
-
-// How often the light was split, for the verdicts that don't give a count of pulses.
-pub fn Outcome.split(self) -> Split? {
-  // A breathing or unsettled run never hides a split trip in its last quarter, and no other has
-  // this.
-  claim (result is not none)
-    == (self is :valid(found)
-      and found.behavior is :breathing(_) | :unsettled
-      and any count in late_counts(found.history) { count >= 2 })
-
-  claim if result is some(split) and self is :valid(found) {
-    counts = late_counts(found.history)
-    split.trips == split_trips(found.history)
-      and split.of == counts.size
-      and counts.has(split.most)
-      and every count in counts { count <= split.most }
-  }
-
-  if self is :valid(finding) and finding.behavior is :breathing(_) | :unsettled {
-    trend.split(finding.history)
-  } else {
-    none
-  }
-}
+import ./verdict { Behavior }
 
 // A run from the seed's noise.
 pub fn simulate(design: Design, pump: F64, seed: Int) -> Outcome uses nothing {
@@ -159,7 +79,7 @@ pub fn simulate_from(design: Design, pump: F64, seed: Int, carried: Field?) -> E
   // Light that neither holds nor dies is judged by its history, which has each trip's own count.
   claim if result.outcome is :valid(finding) and finding.behavior is not :collapsed {
     Hold.observe returned true
-      or identical(finding.behavior, judge_trend(finding.history, design.settling))
+      or identical(finding.behavior, trend.judge(finding.history, design.settling))
   }
 
   claim if result.outcome is :valid(finding) {
@@ -258,7 +178,7 @@ pub fn simulate_from(design: Design, pump: F64, seed: Int, carried: Field?) -> E
         :multiple(output.pulses, output.pulses, has_held: true)
       }
     } else if history.size == design.settling.max_trips {
-      judge_trend(history, design.settling)
+      trend.judge(history, design.settling)
     } else {
       continue
     }
@@ -272,35 +192,4 @@ pub fn simulate_from(design: Design, pump: F64, seed: Int, carried: Field?) -> E
 
 fn starting_light(noise: Noise, grid: Grid, seed: Int, carried: Field?) -> Field {
   if carried is some(field) { noise.stir(field, grid, seed) } else { noise.burst(grid, seed) }
-}
-
-// A second pulse or an oscillation may last for hundreds of trips and then fade, so these are only
-// judged once every trip has been used.
-fn judge_trend(history: [Reading], settling: Settling) -> Behavior {
-  spec oscillates = trend.breathing(history, settling) is not none
-  spec ends_as_one = history.last() is some(reading) and reading.pulses == 1
-
-  // Light that's mostly split is several pulses, unless it may be settling into one.
-  claim (result is :multiple(_, _, _))
-    == (is_mostly_split(history) and (oscillates or not ends_as_one))
-  claim (result is :breathing(_)) == (oscillates and not is_mostly_split(history))
-  claim result is :multiple(_, _, false) | :breathing(_) | :unsettled
-
-  // The range is that of the whole quarter, even if it starts at 1.
-  claim if result is :multiple(fewest, most, _) {
-    counts = late_counts(history)
-    counts.has(fewest) and counts.has(most) and every count in counts { fewest <= count <= most }
-  }
-
-  breathing = trend.breathing(history, settling)
-  may_be_settling = breathing is none and history.last()?.pulses == 1
-  if trend.split(history) is some(split)
-      and 4 * split.trips > 3 * split.of
-      and not may_be_settling {
-    :multiple(split.fewest, split.most, has_held: false)
-  } else if breathing is some(found) {
-    :breathing(found)
-  } else {
-    :unsettled
-  }
 }

@@ -1,9 +1,11 @@
 import format { Flat }
 import ./cavity { Part }
 import ./fiber { Amplifier, Fiber, StepLimits }
+import ./hold { Settling }
 import ./lasers { quick_laser }
+import ./light { Invalid }
 import ./optics { Absorber, Filter, Tap }
-import ./shapes { detuned, gaussian, gaussian_of_energy, test_grid }
+import ./shapes { detuned, gaussian }
 
 type Decades = Int where 0 <= it <= 20
 type OffsetNm = Int where -30 <= it <= 30
@@ -120,43 +122,6 @@ test "an output that underflows invalidates the run, unless the light has died" 
   var blocked = design.parse(quick_laser)
   blocked.parts.insert(0, :absorber(Absorber { depth: 0.0, saturation_w: 1.0, fixed_loss: 1.0 }))
   expect simulate(blocked, 1.0, 1) is :valid(finding) and finding.behavior == :collapsed
-}
-
-test "a pair that keeps moving is still a pair" {
-  history =
-    List.filled_by(40, trip => Reading { energy_pj: F64(5 + trip % 2), peak_w: 1.0, pulses: 2 })
-  expect judge_trend(history, Settling {}) == :multiple(2, 2, has_held: false)
-}
-
-test "a pair that overlaps on one trip is still a pair" {
-  var history =
-    List.filled_by(40, trip => Reading { energy_pj: F64(5 + trip % 2), peak_w: 1.0, pulses: 2 })
-  history[35].pulses = 1
-  expect judge_trend(history, Settling {}) == :multiple(1, 2, has_held: false)
-}
-
-// The verdict on a run of 35 trips, whose last quarter is these eight counts of pulses. Before
-// that, it had nine.
-fn judge_ending(counts: [Int; 8], oscillates: Bool) -> Behavior {
-  history = List.filled_by(35, trip => Reading {
-    energy_pj: if oscillates { F64(5 + trip % 2) } else { F64(1 + trip) },
-    peak_w: 1.0,
-    pulses: if trip < 27 { 9 } else { counts[trip - 27] },
-  })
-
-  judge_trend(history, Settling {})
-}
-
-test "light must be split on more than three quarters of the trips to be several pulses" {
-  expect judge_ending([1, 2, 2, 3, 2, 2, 2, 2], each(false, true)) == :multiple(1, 3, false)
-  expect judge_ending([1, 1, 2, 3, 2, 2, 2, 2], oscillates: true) is :breathing(_)
-  expect judge_ending([1, 1, 2, 3, 2, 2, 2, 2], oscillates: false) == :unsettled
-}
-
-test "split light that ends as one pulse may be settling, unless it oscillates" {
-  expect judge_ending([2, 2, 2, 2, 2, 2, 2, 1], oscillates: false) == :unsettled
-  expect judge_ending([2, 2, 2, 2, 2, 2, 2, 1], oscillates: true) == :multiple(1, 2, false)
-  expect judge_ending([2, 2, 2, 2, 2, 2, 1, 2], oscillates: false) == :multiple(1, 2, false)
 }
 
 test "a laser doesn't collapse just because its filter trims the faint noise that it starts from" {

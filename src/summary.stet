@@ -2,9 +2,9 @@
 import json { Json }
 import ./grid { Grid }
 import ./light { Invalid }
-import ./run { Outcome }
+import ./outcome { Outcome }
 import ./snapshot { Figures }
-import ./trend { Breathing }
+import ./verdict { Breathing }
 
 pub data Pulses { fewest: Int, most: Int, has_held: Bool }
 pub data SplitTrips { trips: Int, of: Int, most: Int }

@@ -1,19 +1,12 @@
 // What an output that never held was doing toward the end of its run.
 import json { Json }
 import ./hold { Settling }
+import ./verdict { Behavior, Breathing, Split }
 
 // What's kept of each trip's output.
 pub data Reading { energy_pj: F64, peak_w: F64, pulses: Int }
 
-// A swing is the difference between the highest and lowest values, as a share of the highest.
-pub data Breathing { period_trips: F64, energy_swing: F64, peak_swing: F64 }
-
-// The output had two or more pulses on `trips` of the last `of` trips. `fewest` and `most` are its
-// counts of pulses over all of those.
-pub data Split { trips: Int, of: Int, fewest: Int, most: Int }
-
 pub Reading is Json
-pub Breathing is Json
 
 // An oscillation is only ringing down if it keeps less of its swing than this from the third
 // quarter of the run to the fourth.
@@ -35,6 +28,35 @@ pub spec fn is_mostly_split(history: [Reading]) -> Bool {
   4 * split_trips(history) > 3 * late_counts(history).size
 }
 
+// A second pulse or an oscillation may last for hundreds of trips and then fade, so these are only
+// judged once every trip has been used.
+pub fn judge(history: [Reading], settling: Settling) -> Behavior {
+  spec oscillates = breathing(history, settling) is not none
+  spec ends_as_one = history.last() is some(reading) and reading.pulses == 1
+
+  // Light that's mostly split is several pulses, unless it may be settling into one.
+  claim (result is :multiple(_, _, _))
+    == (is_mostly_split(history) and (oscillates or not ends_as_one))
+  claim (result is :breathing(_)) == (oscillates and not is_mostly_split(history))
+  claim result is :multiple(_, _, false) | :breathing(_) | :unsettled
+
+  // The range is that of the whole quarter, even if it starts at 1.
+  claim if result is :multiple(fewest, most, _) {
+    counts = late_counts(history)
+    counts.has(fewest) and counts.has(most) and every count in counts { fewest <= count <= most }
+  }
+
+  oscillation = breathing(history, settling)
+  may_be_settling = oscillation is none and history.last()?.pulses == 1
+  if split(history) is some(late) and 4 * late.trips > 3 * late.of and not may_be_settling {
+    :multiple(late.fewest, late.most, has_held: false)
+  } else if oscillation is some(found) {
+    :breathing(found)
+  } else {
+    :unsettled
+  }
+}
+
 // How often the light was in several pulses in the last quarter of the run, if it ever was.
 pub fn split(history: [Reading]) -> Split? {
   counts = history.last_items(history.size / 4).map(reading => reading.pulses)
@@ -43,7 +65,7 @@ pub fn split(history: [Reading]) -> Split? {
   Split { trips, of: counts.size, fewest: try counts.min(), most: try counts.max() }
 }
 
-pub fn breathing(history: [Reading], settling: Settling) -> Breathing? {
+fn breathing(history: [Reading], settling: Settling) -> Breathing? {
   quarter = history.size / 4
   if quarter == 0 { return none }
   energies = history.last_items(2 * quarter).map(reading => reading.energy_pj)

@@ -127,3 +127,40 @@ test "a ripple on every other trip doesn't shorten a slow oscillation's period" 
   history = with_energy(trip => 9.0 + (tau * trip / period).cos() + 0.3 * (tau * trip / 2.0).cos())
   expect breathing(history, Settling {}) is some(slow) and slow.period_trips == period
 }
+
+test "a pair that keeps moving is still a pair" {
+  history =
+    List.filled_by(40, trip => Reading { energy_pj: F64(5 + trip % 2), peak_w: 1.0, pulses: 2 })
+  expect judge(history, Settling {}) == :multiple(2, 2, has_held: false)
+}
+
+test "a pair that overlaps on one trip is still a pair" {
+  var history =
+    List.filled_by(40, trip => Reading { energy_pj: F64(5 + trip % 2), peak_w: 1.0, pulses: 2 })
+  history[35].pulses = 1
+  expect judge(history, Settling {}) == :multiple(1, 2, has_held: false)
+}
+
+// The verdict on a run of 35 trips, whose last quarter is these eight counts of pulses. Before
+// that, it had nine.
+fn judge_ending(counts: [Int; 8], oscillates: Bool) -> Behavior {
+  history = List.filled_by(35, trip => Reading {
+    energy_pj: if oscillates { F64(5 + trip % 2) } else { F64(1 + trip) },
+    peak_w: 1.0,
+    pulses: if trip < 27 { 9 } else { counts[trip - 27] },
+  })
+
+  judge(history, Settling {})
+}
+
+test "light must be split on more than three quarters of the trips to be several pulses" {
+  expect judge_ending([1, 2, 2, 3, 2, 2, 2, 2], each(false, true)) == :multiple(1, 3, false)
+  expect judge_ending([1, 1, 2, 3, 2, 2, 2, 2], oscillates: true) is :breathing(_)
+  expect judge_ending([1, 1, 2, 3, 2, 2, 2, 2], oscillates: false) == :unsettled
+}
+
+test "split light that ends as one pulse may be settling, unless it oscillates" {
+  expect judge_ending([2, 2, 2, 2, 2, 2, 2, 1], oscillates: false) == :unsettled
+  expect judge_ending([2, 2, 2, 2, 2, 2, 2, 1], oscillates: true) == :multiple(1, 2, false)
+  expect judge_ending([2, 2, 2, 2, 2, 2, 1, 2], oscillates: false) == :multiple(1, 2, false)
+}

@@ -1,9 +1,10 @@
 // Made-up outcomes, for the tests of how a run is reported.
 import ./grid { Grid }
 import ./light { Field }
-import ./run { Behavior, Finding, Outcome }
+import ./outcome { Finding, Outcome }
 import ./snapshot { Snapshot }
-import ./trend { Breathing, Reading }
+import ./trend { Reading }
+import ./verdict { Behavior, Breathing }
 
 pub const oscillation = Breathing { period_trips: 2.5, energy_swing: 0.1, peak_swing: 0.3 }
 
