@@ -16,21 +16,17 @@ pub Compressed is Json
 // or can't be computed.
 pub fn compress(outcome: Outcome, design: Design, gdd_ps2: Finite) -> Compressed? {
   // Only a stable pulse has compressed figures, and nothing else can fail here.
-  claim (fails or result is not none) == (outcome.verdict() == "stable")
+  claim (fails or result is not none) == (outcome.verdict is :stable)
 
   // They come from the output that was judged.
-  claim if succeeds and result is some(pulse) and outcome is :valid(found) {
+  claim if succeeds and result is some(pulse) and outcome.finding is some(found) {
     identical(pulse, measure(found.output, design.grid(), gdd_ps2, design.settling.faintest_pulse))
   }
 
   // No failed edge check is ignored.
   claim if light.check_edges failed _ { fails }
 
-  if outcome is :valid(finding) and finding.behavior is :stable {
-    measure(finding.output, design.grid(), gdd_ps2, design.settling.faintest_pulse)
-  } else {
-    none
-  }
+  measure(try outcome.stable_pulse(), design.grid(), gdd_ps2, design.settling.faintest_pulse)
 }
 
 fn measure(output: Snapshot, grid: Grid, gdd_ps2: Finite, faintest_pulse: F64) -> Compressed {

@@ -129,5 +129,5 @@ test "a laser with gain at its filter's color is refused or keeps its light, on 
     return
   }
 
-  expect run.simulate(laser, 1.0, seed).verdict() != "collapsed"
+  expect run.simulate(laser, 1.0, seed).verdict != :collapsed
 }

@@ -1,6 +1,6 @@
 import ./made_up { made_up_outcome, oscillation }
 import ./shapes { test_grid, unequal_pair }
-import ./verdict { Behavior }
+import ./verdict { Verdict }
 
 const two_trips: List<Reading> = [
   Reading { energy_pj: 1.0, peak_w: 2.0, pulses: 3 },
@@ -8,7 +8,7 @@ const two_trips: List<Reading> = [
 ]
 
 test "the brighter pulse is exported as the earlier and bluer one" {
-  outcome = made_up_outcome(:unsettled, unequal_pair(test_grid()), test_grid(), two_trips)
+  outcome = made_up_outcome(:unsettled(none), unequal_pair(test_grid()), test_grid(), two_trips)
   record = json.parse(of_run(outcome, test_grid(), 1.0, 1))
   traces = record.at("traces").decode<Traces>()
 
@@ -21,26 +21,22 @@ test "the brighter pulse is exported as the earlier and bluer one" {
 }
 
 test "each verdict is exported with its own details, and the history in order" {
-  (behavior, verdict, details) = each(
-    (Behavior.multiple(2, 2, true), "double", `"pulses":{"fewest":2,"most":2,"has_held":true},`),
+  (verdict, word, details) = each(
+    (Verdict.multiple(2, 2, true), "double", `"pulses":{"fewest":2,"most":2,"has_held":true},`),
+    (Verdict.multiple(2, 3, false), "multiple", `"pulses":{"fewest":2,"most":3,"has_held":false},`),
     (
-      Behavior.multiple(2, 3, false),
-      "multiple",
-      `"pulses":{"fewest":2,"most":3,"has_held":false},`,
-    ),
-    (
-      Behavior.breathing(oscillation),
+      Verdict.breathing(oscillation, none),
       "breathing",
       `"breathing":{"period_trips":2.5,"energy_swing":0.1,"peak_swing":0.3},`,
     ),
-    (Behavior.collapsed, "collapsed", ""),
-    (Behavior.unsettled, "unsettled", ""),
+    (Verdict.collapsed, "collapsed", ""),
+    (Verdict.unsettled(none), "unsettled", ""),
   )
 
-  outcome = made_up_outcome(behavior, unequal_pair(test_grid()), test_grid(), two_trips)
+  outcome = made_up_outcome(verdict, unequal_pair(test_grid()), test_grid(), two_trips)
   printed = of_run(outcome, test_grid(), 1.5, 7)
   expect printed.starts_with(
-    `{"pump":1.5,"seed":7,"verdict":"` + verdict + `","trips":2,` + details + `"traces":`
+    `{"pump":1.5,"seed":7,"verdict":"` + word + `","trips":2,` + details + `"traces":`
   )
   expect printed.contains(
     `"history":[{"energy_pj":1,"peak_w":2,"pulses":3},{"energy_pj":4,"peak_w":5,"pulses":6}]`

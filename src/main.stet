@@ -7,6 +7,7 @@ import ./compressor { Compressed }
 import ./design { Design }
 import ./export
 import ./numbers { Finite, NonNegative }
+import ./outcome { Outcome }
 import ./ramp
 import ./report
 import ./run
@@ -86,7 +87,7 @@ fn run_once(laser: Design, options: RunOptions) -> u8 {
   claim if succeeds {
     run.simulate.calls.size == 1
       and (result == 1)
-        == (run.simulate(laser, options.pump, options.seed) is :invalid(_, _, _)
+        == (run.simulate(laser, options.pump, options.seed).verdict is :invalid(_, _)
           or compressor.compress failed _)
   }
 
@@ -110,7 +111,7 @@ fn run_once(laser: Design, options: RunOptions) -> u8 {
   // gets no figures, and the compressor is named.
   claim before report.of_run(_, shown, pulse) {
     if compressor.compress failed _ {
-      shown is :invalid(_, _, :compressor) and pulse is none
+      shown.verdict is :invalid(_, :compressor) and pulse is none
     } else {
       last run.simulate returned found
         and identical(shown, found)
@@ -121,7 +122,7 @@ fn run_once(laser: Design, options: RunOptions) -> u8 {
 
   claim before export.of_run(shown, _, _, _, pulse) {
     if compressor.compress failed _ {
-      shown is :invalid(_, _, :compressor) and pulse is none
+      shown.verdict is :invalid(_, :compressor) and pulse is none
     } else {
       last run.simulate returned found
         and identical(shown, found)
@@ -134,7 +135,7 @@ fn run_once(laser: Design, options: RunOptions) -> u8 {
   if options.compress is some(gdd_ps2) {
     compressed = compressor.compress(outcome, laser, gdd_ps2) catch reason {
       Log.line("roundtrip: the run became invalid in the compressor, and not in the cavity")
-      outcome = :invalid(reason, outcome.trips(), :compressor)
+      outcome = Outcome.invalid(reason, outcome.trips, :compressor)
       none
     }
   }
@@ -145,7 +146,7 @@ fn run_once(laser: Design, options: RunOptions) -> u8 {
     print(report.of_run(laser, outcome, compressed))
   }
 
-  if outcome is :invalid(_, _, _) { invalid_run_code } else { 0 }
+  if outcome.verdict is :invalid(_, _) { invalid_run_code } else { 0 }
 }
 
 fn map_pumps(laser: Design, options: MapOptions) -> u8 {

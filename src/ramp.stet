@@ -4,7 +4,7 @@ import ./design { Design }
 import ./light { Field }
 import ./run
 import ./summary { Summary }
-import ./sweep { Level }
+import ./sweep { Mark }
 
 pub type Way = up | down
 pub type Start = noise | carried
@@ -14,7 +14,7 @@ pub Start is Json
 
 pub data Step { way: Way, start: Start, summary: Summary }
 
-fn Step.is_stable(self) -> Bool { @summary.verdict == "stable" }
+fn Step.is_stable(self) -> Bool { @summary.verdict is :stable }
 
 // The pulse was lost somewhere between these two pumps.
 pub data Limit { stable: Step, next: Step }
@@ -69,8 +69,8 @@ spec fn visit_at(design: Design, settings: [Setting], seed: Int, at: Int) -> Vis
 // One result is stable and the other isn't, and their pumps are within those of `first` and
 // `second`.
 spec fn Limit.is_within(self, first: Step, second: Step) -> Bool {
-  @stable.summary.verdict == "stable"
-    and @next.summary.verdict != "stable"
+  @stable.summary.verdict is :stable
+    and @next.summary.verdict is not :stable
     and is_between(@stable.summary.pump, first.summary.pump, second.summary.pump)
     and is_between(@next.summary.pump, first.summary.pump, second.summary.pump)
 }
@@ -86,7 +86,7 @@ spec fn limit_positions(steps: [Step]) -> [Int] {
   at = steps.size - 2
   if at < 0 { return [] }
   earlier = limit_positions(steps[..at + 1])
-  if steps[at].summary.verdict == "stable" and steps[at + 1].summary.verdict != "stable" {
+  if steps[at].summary.verdict is :stable and steps[at + 1].summary.verdict is not :stable {
     earlier + [at]
   } else {
     earlier
@@ -104,7 +104,7 @@ pub fn follow(design: Design, settings: [Setting], seed: Int, tries: Size) -> Ra
   // Light is carried exactly when there's a step before, which neither collapsed nor was invalid.
   claim every at, step in result.steps {
     (step.start == :noise)
-      == (at == 0 or result.steps[at - 1].summary.verdict is "collapsed" | "invalid")
+      == (at == 0 or result.steps[at - 1].summary.verdict is :collapsed | :invalid(_, _))
   }
 
   // Every limit is reported, in the order met, and stays within its first pair.
@@ -134,10 +134,10 @@ pub fn follow(design: Design, settings: [Setting], seed: Int, tries: Size) -> Ra
       if at == 0 { none } else { visit_at(design, settings, seed, at - 1).light },
     )
     invariant (carried is none)
-      == (at == 0 or steps[at - 1].summary.verdict is "collapsed" | "invalid")
+      == (at == 0 or steps[at - 1].summary.verdict is :collapsed | :invalid(_, _))
     invariant every done, step in steps {
       (step.start == :noise)
-        == (done == 0 or steps[done - 1].summary.verdict is "collapsed" | "invalid")
+        == (done == 0 or steps[done - 1].summary.verdict is :collapsed | :invalid(_, _))
     }
 
     invariant limits.size == limit_positions(steps).size
@@ -178,7 +178,7 @@ fn visit(design: Design, setting: Setting, seed: Int, carried: Field?) -> Visit 
     )
   }
 
-  claim (result.light is none) == (result.step.summary.verdict is "collapsed" | "invalid")
+  claim (result.light is none) == (result.step.summary.verdict is :collapsed | :invalid(_, _))
 
   run.Ending { outcome, next } = run.simulate_from(design, setting.pump, seed, carried)
   step = Step {
@@ -191,7 +191,7 @@ fn visit(design: Design, setting: Setting, seed: Int, carried: Field?) -> Visit 
 }
 
 fn narrow(design: Design, take stable: Visit, take next: Step, seed: Int, tries: Size) -> Limit {
-  proved require stable.step.summary.verdict == "stable" and next.summary.verdict != "stable"
+  proved require stable.step.summary.verdict is :stable and next.summary.verdict is not :stable
   proved require stable.light is not none
 
   claim result.is_within(old stable.step, old next)
@@ -205,7 +205,7 @@ fn narrow(design: Design, take stable: Visit, take next: Step, seed: Int, tries:
   // Its light is that of a stable result.
   claim before visit(_, _, _, carried) {
     identical(carried, (old stable).light) or any visit returned earlier {
-      earlier.step.summary.verdict == "stable" and identical(earlier.light, carried)
+      earlier.step.summary.verdict is :stable and identical(earlier.light, carried)
     }
   }
 
@@ -229,7 +229,7 @@ fn midway(one: F64, other: F64) -> F64? {
 pub fn Ramp.stable_ranges(self, way: Way) -> List<(F64, F64)> {
   turn = @steps.size / 2
   leg = if @steps[turn].way == way { @steps[..turn + 1] } else { @steps[turn..] }
-  var levels = leg.map(step => Level { pump: step.summary.pump, runs: [step.summary] })
-  if way == :down { levels.reverse() }
-  sweep.stable_ranges(levels)
+  var marks = leg.map(step => Mark { pump: step.summary.pump, is_stable: step.is_stable() })
+  if way == :down { marks.reverse() }
+  sweep.stable_stretches(marks)
 }

@@ -28,7 +28,7 @@ test "a route has a map's pumps, there and back, and turns once" (
 test "a step starts from noise after a collapsed or invalid one, and is then a run of its own" {
   laser = design.parse(quick_laser)
   steps = follow(laser, route(0.5, 1.25, 4), 2, 0).steps
-  expect steps.map(step => (step.start, step.summary.verdict[..])) == [
+  expect steps.map(step => (step.start, step.summary.verdict.word())) == [
     (Start.noise, "collapsed"),
     (Start.noise, "invalid"),
     (Start.noise, "stable"),
@@ -48,11 +48,11 @@ test "a step starts from noise after a collapsed or invalid one, and is then a r
 test "each step has its own trips, even if the pump hardly moves" {
   laser = design.parse(quick_laser)
   for step in follow(laser, route(1.0, 1.000001, 2), 1, 0).steps {
-    expect step.summary.verdict == "stable" and step.summary.trips > laser.settling.hold_trips
+    expect step.summary.verdict == :stable and step.summary.trips > laser.settling.hold_trips
   }
 
   for step in follow(laser, route(1.25, 1.250001, 2), 1, 0).steps {
-    expect step.summary.trips == 100 and step.summary.split?.of == 25
+    expect step.summary.trips == 100 and step.summary.verdict.split()?.of == 25
   }
 }
 
@@ -99,7 +99,7 @@ test "limits come in the order met, and refining narrows them without changing t
   expect refined.steps == steps and refined.limits.size == 2
 
   for at, limit in refined.limits {
-    expect limit.stable.summary.verdict == "stable" and limit.next.summary.verdict != "stable"
+    expect limit.stable.summary.verdict == :stable and limit.next.summary.verdict != :stable
     expect limit.next.summary.pump - limit.stable.summary.pump
       == if at == 0 { 0.0625 } else { -0.0625 }
   }
@@ -124,7 +124,7 @@ test "a pair that can't be narrowed gets no tries" {
     summary: Summary {
       pump: 1.00000000001,
       seed: 1,
-      verdict: "unsettled",
+      verdict: :unsettled(none),
       trips: 100,
       figures: none,
     },

@@ -11,17 +11,16 @@ import ./ramp { Ramp, Step }
 import ./snapshot { Figures, Snapshot }
 import ./summary { Summary }
 import ./sweep { Level }
-import ./verdict { Behavior, Place }
+import ./verdict { Place, Verdict }
 
 pub fn of_run(design: Design, outcome: Outcome, compressed: Compressed? = none) -> Text {
   grid = design.grid()
-  var lines: List<Text> = ["{outcome.verdict()} on round trip {outcome.trips()}"]
-  match outcome {
-    :invalid(reason, _, place) => lines.push(advice(place, reason))
-    :valid(finding) => lines.push(explain(finding.behavior, design.settling.hold_trips))
-  }
+  var lines: List<Text> = [
+    "{outcome.verdict.word()} on round trip {outcome.trips}",
+    explain(outcome.verdict, design.settling.hold_trips),
+  ]
 
-  if outcome.split() is some(split) {
+  if outcome.verdict.split() is some(split) {
     lines.push(
       "It was split on {split.trips} of the last {split.of} trips, into at most {split.most} pulses."
     )
@@ -29,7 +28,7 @@ pub fn of_run(design: Design, outcome: Outcome, compressed: Compressed? = none) 
 
   if outcome.figures(grid) is some(figures) { lines.push(data_sheet(figures)) }
   if compressed is some(pulse) { lines.push(compressed_sheet(pulse)) }
-  if outcome is :valid(finding) and finding.behavior is not :collapsed {
+  if outcome.finding is some(finding) and outcome.verdict is not :collapsed {
     lines.push(picture(finding.output, grid, design.settling.faintest_pulse))
   }
 
@@ -77,20 +76,21 @@ table advice(place: Place, reason: Invalid) -> Str {
   :cavity     | :overflow       => "The numbers left the range that can be computed. Check the units in the cavity file."
 }
 
-fn explain(behavior: Behavior, hold_trips: Int) -> Text {
+fn explain(verdict: Verdict, hold_trips: Int) -> Text {
   held = "held for {hold_trips.with_noun("trip", "trips")}"
-  match behavior {
+  match verdict {
     :stable => "One pulse, whose shape and energy {held}."
     :multiple(count, _, true) => "{count} pulses, whose shape and energy {held}."
     :multiple(fewest, most, false) =>
       "{range(fewest, most)} pulses, which were still changing when the trips ran out."
-    :breathing(found) => {
+    :breathing(found, _) => {
       (energy, peak) = (percent(found.energy_swing), percent(found.peak_swing))
       period = found.period_trips.to_fixed(1)
       "The energy swings by {energy} and the peak power by {peak}, about every {period} trips."
     }
     :collapsed => "The light died away to less than one photon."
-    :unsettled => "The light was still changing when the trips ran out. More may settle it."
+    :unsettled(_) => "The light was still changing when the trips ran out. More may settle it."
+    :invalid(reason, place) => advice(place, reason)
   }
 }
 
@@ -154,7 +154,7 @@ fn step_row(step: Step) -> Text {
 
 // `origin` is the columns that say where the run's light came from, already padded.
 fn summary_row(summary: Summary, origin: Str) -> Text {
-  table_row("{summary.pump}", origin, summary.verdict, "{summary.trips}", details(summary))
+  table_row("{summary.pump}", origin, summary.verdict.word(), "{summary.trips}", details(summary))
 }
 
 fn table_row(pump: Str, origin: Str, verdict: Str, trips: Str, remark: Str) -> Text {
@@ -163,23 +163,24 @@ fn table_row(pump: Str, origin: Str, verdict: Str, trips: Str, remark: Str) -> T
 
 fn details(summary: Summary) -> Text {
   found = verdict_details(summary)
-  split = summary.split else return found
+  split = summary.verdict.split() else return found
   remark = "split on {split.trips} of {split.of} trips"
   if found.is_empty() { remark } else { "{found}, {remark}" }
 }
 
 fn verdict_details(summary: Summary) -> Text {
-  if summary.figures is some(pulse) {
-    "{figure(pulse.duration_ps)} ps, {figure(pulse.energy_pj)} pJ, {figure(pulse.bandwidth_nm)} nm"
-      + bandwidth_warning(pulse)
-  } else if summary.pulses is some(pulses) {
-    "{range(pulses.fewest, pulses.most)} pulses, {if pulses.has_held { "steady" } else { "changing" }}"
-  } else if summary.breathing is some(found) {
-    "peak swings {percent(found.peak_swing)} every {found.period_trips.to_fixed(1)} trips"
-  } else if summary.reason is some(reason) {
-    reason.name.replace("_", " ")
-  } else {
-    ""
+  match summary.verdict {
+    :stable => {
+      pulse = summary.figures else panic("a stable run has figures")
+      "{figure(pulse.duration_ps)} ps, {figure(pulse.energy_pj)} pJ, {figure(pulse.bandwidth_nm)} nm"
+        + bandwidth_warning(pulse)
+    }
+    :multiple(fewest, most, has_held) =>
+      "{range(fewest, most)} pulses, {if has_held { "steady" } else { "changing" }}"
+    :breathing(found, _) =>
+      "peak swings {percent(found.peak_swing)} every {found.period_trips.to_fixed(1)} trips"
+    :invalid(reason, _) => reason.name.replace("_", " ")
+    :collapsed | :unsettled(_) => ""
   }
 }
 

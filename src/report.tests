@@ -4,12 +4,12 @@ import ./made_up { history_of, made_up_outcome, oscillation }
 import ./shapes { gaussian, test_grid, unequal_pair }
 
 // The report on a run that ended with this light, on its third trip.
-fn report_on(behavior: Behavior, take light: Field, faintest_pulse: F64 = 0.01) -> Text {
+fn report_on(verdict: Verdict, take light: Field, faintest_pulse: F64 = 0.01) -> Text {
   var laser = design.parse(quick_laser)
   laser.window_ps = test_grid().window_ps
   laser.settling.faintest_pulse = faintest_pulse
   history = history_of([1, 1, 1])
-  of_run(laser, made_up_outcome(behavior, light, test_grid(), history, faintest_pulse))
+  of_run(laser, made_up_outcome(verdict, light, test_grid(), history, faintest_pulse))
 }
 
 test "each figure is printed beside its own name and unit" {
@@ -92,33 +92,33 @@ test "the peaks that are listed are those that the designer asked to have counte
 }
 
 test "each verdict is explained, and only a stable one has a data sheet" {
-  (behavior, verdict, explanation) = each(
-    (Behavior.stable, "stable", "One pulse, whose shape and energy held for 20 trips."),
+  (verdict, word, explanation) = each(
+    (Verdict.stable, "stable", "One pulse, whose shape and energy held for 20 trips."),
     (
-      Behavior.multiple(3, 3, true),
+      Verdict.multiple(3, 3, true),
       "multiple",
       "3 pulses, whose shape and energy held for 20 trips.",
     ),
     (
-      Behavior.multiple(2, 4, false),
+      Verdict.multiple(2, 4, false),
       "multiple",
       "2 to 4 pulses, which were still changing when the trips ran out.",
     ),
     (
-      Behavior.breathing(oscillation),
+      Verdict.breathing(oscillation, none),
       "breathing",
       "The energy swings by 10.00% and the peak power by 30.00%, about every 2.5 trips.",
     ),
     (
-      Behavior.unsettled,
+      Verdict.unsettled(none),
       "unsettled",
       "The light was still changing when the trips ran out. More may settle it.",
     ),
   )
 
-  printed = report_on(behavior, gaussian(test_grid(), 1.0, 1.0))
-  expect printed.starts_with("{verdict} on round trip 3\n{explanation}\n")
-  expect printed.contains("\nduration ") == (verdict == "stable")
+  printed = report_on(verdict, gaussian(test_grid(), 1.0, 1.0))
+  expect printed.starts_with("{word} on round trip 3\n{explanation}\n")
+  expect printed.contains("\nduration ") == (word == "stable")
 }
 
 test "an invalid run says what to change" {
@@ -127,26 +127,12 @@ test "an invalid run says what to change" {
     (Invalid.frequency_edge, "Raise samples"),
     (Invalid.overflow, "Check the units"),
   )
-  expect of_run(design.parse(quick_laser), :invalid(reason, 9, :cavity)).contains(remedy)
+  expect of_run(design.parse(quick_laser), Outcome.invalid(reason, 9, :cavity)).contains(remedy)
 }
 
 test "a map tells steady pulses from changing ones, and says if no pump was stable" {
-  steady = Summary {
-    pump: 1.5,
-    seed: 1,
-    verdict: "double",
-    trips: 70,
-    figures: none,
-    pulses: summary.Pulses { fewest: 2, most: 2, has_held: true },
-  }
-
-  changing = Summary {
-    ..steady,
-    seed: 2,
-    verdict: "multiple",
-    pulses: summary.Pulses { fewest: 2, most: 5, has_held: false },
-  }
-
+  steady = Summary { pump: 1.5, seed: 1, verdict: :multiple(2, 2, true), trips: 70, figures: none }
+  changing = Summary { ..steady, seed: 2, verdict: :multiple(2, 5, false) }
   expect of_map([Level { pump: 1.5, runs: [steady, changing] }]) == """
     pump           seed  verdict    trips  details
     1.5               1  double        70  2 pulses, steady

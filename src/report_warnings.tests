@@ -9,26 +9,27 @@ import ./report
 import ./shapes { added, detuned, gaussian }
 import ./summary { Summary }
 import ./sweep { Level }
-import ./verdict { Behavior }
+import ./trend
+import ./verdict { Verdict }
 
 type PulseCount = Int where 1 <= it <= 4
 
 test "every report of a breathing or unsettled run says if it was split, and no other does" (
   counts: List<PulseCount>,
 ) {
-  (behavior, should_tell) = each(
-    (Behavior.breathing(oscillation), true),
-    (Behavior.unsettled, true),
-    (Behavior.stable, false),
-    (Behavior.multiple(1, 4, false), false),
-    (Behavior.multiple(2, 2, true), false),
-    (Behavior.collapsed, false),
-  )
-
   // The counts are the last quarter, rounded down. The trips before it had more pulses than any.
   history = history_of(List.filled(3 * counts.size + each(0, 3), 9) + counts)
+  (verdict, should_tell) = each(
+    (Verdict.breathing(oscillation, trend.split(history)), true),
+    (Verdict.unsettled(trend.split(history)), true),
+    (Verdict.stable, false),
+    (Verdict.multiple(1, 4, false), false),
+    (Verdict.multiple(2, 2, true), false),
+    (Verdict.collapsed, false),
+  )
+
   laser = design.parse(quick_laser.replace(`"samples": 512`, `"samples": 64`))
-  outcome = made_up_outcome(behavior, gaussian(laser.grid(), 1.0, 2.0), laser.grid(), history)
+  outcome = made_up_outcome(verdict, gaussian(laser.grid(), 1.0, 2.0), laser.grid(), history)
   levels = [Level { pump: 1.0, runs: [Summary.of(outcome, laser.grid(), 1.0, 1)] }]
   (run_text, map_text) = (report.of_run(laser, outcome), report.of_map(levels))
   (run_json, map_json) = (export.of_run(outcome, laser.grid(), 1.0, 1), export.of_map(levels))
@@ -38,7 +39,7 @@ test "every report of a breathing or unsettled run says if it was split, and no 
     expect run_text.lines()[2]
       == "It was split on {trips} of the last {counts.size} trips, into at most {most} pulses."
 
-    before = if behavior is :unsettled { "  " } else { " every 2.5 trips, " }
+    before = if verdict is :unsettled(_) { "  " } else { " every 2.5 trips, " }
     expect map_text.lines()[1].ends_with("{before}split on {trips} of {counts.size} trips")
 
     field = ",\"split\":\{\"trips\":{trips},\"of\":{counts.size},\"most\":{most}}"

@@ -6,9 +6,9 @@ import ./light { Field, is_under_one_photon }
 import ./noise { Noise }
 import ./outcome { Finding, Outcome }
 import ./profile
-import ./trend { Reading, is_mostly_split }
+import ./trend { Reading, is_mostly_split, is_split_of }
 import ./trip { Progress, trip_with_retry }
-import ./verdict { Behavior }
+import ./verdict { Verdict }
 
 // A run from the seed's noise.
 pub fn simulate(design: Design, pump: F64, seed: Int) -> Outcome uses nothing {
@@ -25,7 +25,7 @@ pub data Ending { outcome: Outcome, next: Field? }
 // and no outside randomness, so the same arguments always give the same ending.
 pub fn simulate_from(design: Design, pump: F64, seed: Int, carried: Field?) -> Ending uses nothing {
   // A stable pulse is alone, is the last trip's output, and has held for the required trips.
-  claim if result.outcome is :valid(finding) and finding.behavior is :stable {
+  claim if result.outcome.finding is some(finding) and result.outcome.verdict is :stable {
     finding.output.pulses == 1
       and any Hold.observe(judge, output) returned true {
         identical(output, finding.output)
@@ -40,49 +40,56 @@ pub fn simulate_from(design: Design, pump: F64, seed: Int, carried: Field?) -> E
     not (Hold.observe returned true) and trip_with_retry.calls.size < design.settling.max_trips
   }
 
-  claim if result.outcome is :valid(finding)
+  claim if result.outcome.finding is some(finding)
       and Hold.observe returned true
       and finding.output.pulses == 1 {
-    finding.behavior is :stable | :collapsed
+    result.outcome.verdict is :stable | :collapsed
   }
 
-  claim if result.outcome is :valid(finding) { finding.history.size == trip_with_retry.calls.size }
+  claim if result.outcome.finding is some(finding) {
+    finding.history.size == trip_with_retry.calls.size
+      and result.outcome.trips == finding.history.size
+  }
 
   // Light is only said to have died away if less than a photon of it is left. `try_trip` claims
   // that none of its colors was growing.
-  claim if result.outcome is :valid(finding) and finding.behavior is :collapsed {
+  claim if result.outcome.verdict is :collapsed {
     last trip.try_trip returned trip
       and trip.has_died
       and is_under_one_photon(trip.next.samples, design.grid())
   }
 
   // Light that has neither held nor died gets every trip that it's allowed.
-  claim if result.outcome is :valid(finding) and finding.behavior is not :collapsed {
+  claim if result.outcome.verdict is not :collapsed | :invalid(_, _) {
     Hold.observe returned true or trip_with_retry.calls.size == design.settling.max_trips
   }
 
   // Several pulses are only called steady if they've held.
-  claim if result.outcome is :valid(finding) and finding.behavior is :multiple(_, _, true) {
-    Hold.observe returned true
-  }
+  claim if result.outcome.verdict is :multiple(_, _, true) { Hold.observe returned true }
 
   // Two pulses are never passed off as one.
-  claim if result.outcome is :valid(finding) and finding.behavior is :stable {
+  claim if result.outcome.finding is some(finding) and result.outcome.verdict is :stable {
     not profile.has_two_pulses(finding.output.powers_w, design.settling.faintest_pulse)
   }
 
   // Light that has broken up is never called breathing.
-  claim if result.outcome is :valid(finding) and finding.behavior is :breathing(_) {
+  claim if result.outcome.finding is some(finding) and result.outcome.verdict is :breathing(_, _) {
     not is_mostly_split(finding.history)
   }
 
-  // Light that neither holds nor dies is judged by its history, which has each trip's own count.
-  claim if result.outcome is :valid(finding) and finding.behavior is not :collapsed {
-    Hold.observe returned true
-      or identical(finding.behavior, trend.judge(finding.history, design.settling))
+  // A breathing or unsettled run never hides a split trip in its last quarter.
+  claim if result.outcome.finding is some(finding)
+      and result.outcome.verdict is :breathing(_, split) | :unsettled(split) {
+    is_split_of(split, finding.history)
   }
 
-  claim if result.outcome is :valid(finding) {
+  // Light that neither holds nor dies is judged by its history, which has each trip's own count.
+  claim if result.outcome.finding is some(finding) and result.outcome.verdict is not :collapsed {
+    Hold.observe returned true
+      or identical(result.outcome.verdict, trend.judge(finding.history, design.settling))
+  }
+
+  claim if result.outcome.finding is some(finding) {
     last Hold.observe(judge, _) returned _
       and judge.seen.size == finding.history.size
       and every at, reading in finding.history { reading.pulses == judge.seen[at].pulses }
@@ -103,7 +110,7 @@ pub fn simulate_from(design: Design, pump: F64, seed: Int, carried: Field?) -> E
   }
 
   // Every run but a collapsed or invalid one leaves light, which is where its last trip ended.
-  claim (result.next is none) == (result.outcome.verdict() is "collapsed" | "invalid")
+  claim (result.next is none) == (result.outcome.verdict is :collapsed | :invalid(_, _))
   claim if result.next is some(field) {
     last trip_with_retry returned trip and identical(trip.next, field)
   }
@@ -126,14 +133,14 @@ pub fn simulate_from(design: Design, pump: F64, seed: Int, carried: Field?) -> E
   // A run has no trip after such a one. It's invalid, unless that trip then passed every check and
   // the light died on it.
   claim before trip_with_retry(_) { not (trip.try_trip failed _) }
-  claim (result.outcome is :invalid(_, _, _)) == (trip_with_retry failed _)
+  claim (result.outcome.verdict is :invalid(_, _)) == (trip_with_retry failed _)
   claim if trip.try_trip failed _ or light.check_edges failed _ {
-    result.outcome is :invalid(_, _, _)
-      or (result.outcome.verdict() == "collapsed" and last trip.try_trip returned _)
+    result.outcome.verdict is :invalid(_, _)
+      or (result.outcome.verdict is :collapsed and last trip.try_trip returned _)
   }
 
   // The compressor is never blamed for what happens here.
-  claim result.outcome is not :invalid(_, _, :compressor)
+  claim result.outcome.verdict is not :invalid(_, :compressor)
 
   claim never uses light.Field.into_spectrum_unchecked except [light.Field.into_spectrum]
   claim never uses light.Spectrum.into_field_unchecked except [
@@ -157,7 +164,7 @@ pub fn simulate_from(design: Design, pump: F64, seed: Int, carried: Field?) -> E
       design.settling,
       is_first: history.is_empty(),
     ) catch reason {
-      return Ending { outcome: :invalid(reason, history.size + 1, :cavity), next: none }
+      return Ending { outcome: Outcome.invalid(reason, history.size + 1, :cavity), next: none }
     }
 
     Progress { next, output, has_died } = take progress
@@ -169,7 +176,7 @@ pub fn simulate_from(design: Design, pump: F64, seed: Int, carried: Field?) -> E
     })
 
     has_held = hold.observe(output)
-    behavior: Behavior = if has_died {
+    verdict: Verdict = if has_died {
       :collapsed
     } else if has_held {
       if output.pulses == 1 {
@@ -184,7 +191,7 @@ pub fn simulate_from(design: Design, pump: F64, seed: Int, carried: Field?) -> E
     }
 
     return Ending {
-      outcome: :valid(Finding { behavior, output, history }),
+      outcome: Outcome.valid(verdict, Finding { output, history }),
       next: if has_died { none } else { field },
     }
   }

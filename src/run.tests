@@ -13,15 +13,15 @@ type ApartNm = Int where 16 <= it <= 60
 type Order = Int where 1 <= it <= 4
 type TapPosition = Int where 0 <= it <= 2
 
-fn finding_at(pump: F64, seed: Int = 1, max_trips: Int = 100) -> Finding {
+fn run_at(pump: F64, seed: Int = 1, max_trips: Int = 100) -> Outcome {
   laser = design.parse(quick_laser.replace(`"max_trips": 100`, "\"max_trips\": {max_trips}"))
-  :valid(finding) = simulate(laser, pump, seed) else panic("the run is valid")
-  finding
+  simulate(laser, pump, seed)
 }
 
 test "different noise grows into the same stable pulse" {
-  finding = finding_at(1.0, seed: each(1, 2))
-  expect finding.behavior == :stable
+  outcome = run_at(1.0, seed: each(1, 2))
+  expect outcome.verdict == :stable
+  finding = outcome.finding else panic("the run is valid")
   expect finding.output.energy_pj.is_near(74.4, 0.02)
   expect finding.history[0].pulses > 2
   for reading in finding.history.last_items(21) {
@@ -30,39 +30,39 @@ test "different noise grows into the same stable pulse" {
 }
 
 test "a pulse that's one trip short of its hold isn't stable" {
-  needed = finding_at(1.0).history.size
-  expect finding_at(1.0, max_trips: needed).behavior == :stable
-  expect finding_at(1.0, max_trips: needed - 1).behavior == :unsettled
+  needed = run_at(1.0).trips
+  expect run_at(1.0, max_trips: needed).verdict == :stable
+  expect run_at(1.0, max_trips: needed - 1).verdict is :unsettled(_)
 }
 
-test "a weak pump lets the light die" { expect finding_at(each(0.0, 0.5)).behavior == :collapsed }
+test "a weak pump lets the light die" { expect run_at(each(0.0, 0.5)).verdict == :collapsed }
 
 test "a strong pump makes a pulse breathe, and a stronger one splits it" {
-  expect finding_at(1.25).behavior is :breathing(found) and found.period_trips == 2.0
-  expect finding_at(1.625).behavior == :multiple(3, 3, has_held: true)
+  expect run_at(1.25).verdict is :breathing(found, _) and found.period_trips == 2.0
+  expect run_at(1.625).verdict == :multiple(3, 3, has_held: true)
 }
 
 test "side lobes count as pulses if they reach the file's faintest_pulse" {
   // At a pump of 1 they have 0.38% of the peak power, and at 1.625 they have 1.09%.
-  three = Behavior.multiple(3, 3, has_held: true)
+  three = Verdict.multiple(3, 3, has_held: true)
   (pump, faintest_pulse, expected) =
-    each((1.0, 0.004, Behavior.stable), (1.0, 0.003, three), (1.625, 0.012, Behavior.stable))
+    each((1.0, 0.004, Verdict.stable), (1.0, 0.003, three), (1.625, 0.012, Verdict.stable))
   laser = design.parse(
     quick_laser.replace(`"max_trips"`, "\"faintest_pulse\": {faintest_pulse}, \"max_trips\"")
   )
 
-  expect simulate(laser, pump, 1) is :valid(finding) and finding.behavior == expected
+  expect simulate(laser, pump, 1).verdict == expected
 }
 
 test "light that spreads in time or in color invalidates the run" {
-  expect simulate(design.parse(quick_laser), 0.75, 1) is :invalid(:time_edge, _, :cavity)
-  expect simulate(design.parse(quick_laser), 10.0, 1) is :invalid(:frequency_edge, _, :cavity)
+  expect simulate(design.parse(quick_laser), 0.75, 1).verdict == :invalid(:time_edge, :cavity)
+  expect simulate(design.parse(quick_laser), 10.0, 1).verdict == :invalid(:frequency_edge, :cavity)
 }
 
 test "noise that starts at an edge is invalid on the first trip" {
   var laser = design.parse(quick_laser)
   laser.noise.duration_ps = 20.0
-  expect simulate(laser, 1.0, 1) == :invalid(:time_edge, 1, :cavity)
+  expect simulate(laser, 1.0, 1) == Outcome.invalid(:time_edge, 1, :cavity)
 }
 
 test "noise that starts at an edge is invalid, even if the first part would dim the edges" {
@@ -72,7 +72,7 @@ test "noise that starts at an edge is invalid, even if the first part would dim 
   laser.noise.duration_ps = 6.0
   laser.noise.bandwidth_nm = 3.0
   expect laser.parts[0] is :absorber(_)
-  expect simulate(laser, 1.0, 4) is :invalid(:time_edge, 1, :cavity)
+  expect simulate(laser, 1.0, 4) == Outcome.invalid(:time_edge, 1, :cavity)
 }
 
 test "carried light that starts at an edge is invalid on the first trip" {
@@ -81,11 +81,11 @@ test "carried light that starts at an edge is invalid on the first trip" {
   blue = detuned(gaussian(laser.grid(), 1.0, 1.0), laser.grid(), 12.0)
   (carried, reason) = each((late, Invalid.time_edge), (blue, Invalid.frequency_edge))
   expect simulate_from(laser, 1.0, 1, carried)
-    == Ending { outcome: :invalid(reason, 1, :cavity), next: none }
+    == Ending { outcome: Outcome.invalid(reason, 1, :cavity), next: none }
 }
 
 test "a run leaves light to carry on with, unless it collapsed or was invalid" {
-  (pump, verdict, leaves_light) = each(
+  (pump, word, leaves_light) = each(
     (0.5, "collapsed", false),
     (0.75, "invalid", false),
     (1.0, "stable", true),
@@ -94,40 +94,41 @@ test "a run leaves light to carry on with, unless it collapsed or was invalid" {
   )
 
   ending = simulate_from(design.parse(quick_laser), pump, 1, none)
-  expect ending.outcome.verdict() == verdict and (ending.next is not none) == leaves_light
+  expect ending.outcome.verdict.word() == word and (ending.next is not none) == leaves_light
 }
 
 test "a carried pulse goes on from where it was, and has to hold all over again" {
   laser = design.parse(quick_laser)
   settled = simulate_from(laser, 1.0, 1, none)
-  :valid(finding) = simulate_from(laser, 1.0, 1, settled.next).outcome else panic("it's valid")
-  expect finding.behavior == :stable and finding.history.size > laser.settling.hold_trips
+  outcome = simulate_from(laser, 1.0, 1, settled.next).outcome
+  finding = outcome.finding else panic("it's valid")
+  expect outcome.verdict == :stable and finding.history.size > laser.settling.hold_trips
   expect finding.history[0].pulses == 1 and finding.history[0].energy_pj.is_near(74.4, 0.5)
 }
 
 test "a spectrum that overflows invalidates the run" {
   var laser = design.parse(quick_laser)
   laser.window_ps = each(1e200, 1.7e308)
-  expect simulate(laser, 1.0, 1) is :invalid(:overflow, 1, :cavity)
+  expect simulate(laser, 1.0, 1) == Outcome.invalid(:overflow, 1, :cavity)
 }
 
 test "an output that underflows invalidates the run, unless the light has died" {
   faint = design.parse(quick_laser.replace(`"fraction": 0.5`, `"fraction": 1e-320`))
-  expect simulate(faint, 0.75, 1) is :invalid(:overflow, 1, :cavity)
+  expect simulate(faint, 0.75, 1) == Outcome.invalid(:overflow, 1, :cavity)
 
   var growing = design.parse(quick_laser)
   growing.noise.energy_pj = 1e-300
-  expect simulate(growing, 2.0, 1) is :invalid(:overflow, 1, :cavity)
+  expect simulate(growing, 2.0, 1) == Outcome.invalid(:overflow, 1, :cavity)
 
   var blocked = design.parse(quick_laser)
   blocked.parts.insert(0, :absorber(Absorber { depth: 0.0, saturation_w: 1.0, fixed_loss: 1.0 }))
-  expect simulate(blocked, 1.0, 1) is :valid(finding) and finding.behavior == :collapsed
+  expect simulate(blocked, 1.0, 1).verdict == :collapsed
 }
 
 test "a laser doesn't collapse just because its filter trims the faint noise that it starts from" {
   var laser = design.parse(quick_laser)
   laser.noise.energy_pj = 1e-7
-  expect simulate(laser, 1.1, 1) is :valid(finding) and finding.behavior == :stable
+  expect simulate(laser, 1.1, 1).verdict == :stable
 }
 
 test "light collapses if the cavity loses every color, and not if it has gain for one" (
@@ -151,8 +152,8 @@ test "light collapses if the cavity loses every color, and not if it has gain fo
     ],
   }
 
-  expect simulate(laser, 1.0, seed) is :valid(finding)
-    and (finding.behavior == :collapsed) != does_lase
+  verdict = simulate(laser, 1.0, seed).verdict
+  expect verdict is not :invalid(_, _) and (verdict == :collapsed) != does_lase
 }
 
 // Its two filters block faint light, so it doesn't start from noise.
@@ -171,7 +172,7 @@ test "light that dies between two filters collapses" {
   (pump, trips_by_seed) = each((0.5, [1, 1, 1]), (0.75, [2, 2, 1]), (1.0, [2, 2, 2]))
   for at, trips in trips_by_seed {
     outcome = simulate(design.parse(mamyshev_oscillator), pump, at + 1)
-    expect outcome.verdict() == "collapsed" and outcome.trips() == trips
+    expect outcome.verdict == :collapsed and outcome.trips == trips
   }
 }
 
@@ -191,7 +192,7 @@ test "filters that block each other make any light collapse, however they're arr
   parts.insert(tap_at, :tap(Tap { fraction: 0.5 }))
   noise = Noise { energy_pj: F64(10).powi(-faintness) }
   laser = Design { wavelength_nm: 1550.0, window_ps: 64.0, samples: 1024, noise, parts }
-  expect simulate(laser, 1.0, seed).verdict() == "collapsed"
+  expect simulate(laser, 1.0, seed).verdict == :collapsed
 }
 
 // Ways to reach an edge, and about how much of the noise's energy is left when it does.
@@ -244,8 +245,8 @@ test "light at an edge is invalid, unless it's under a photon and collapses on t
 
   outcome = simulate(laser, 1.0, seed)
   is_faint = laser.noise.energy_pj * mishap.share_left < 1.28e-7  // One photon.
-  expect outcome.verdict() == if is_faint and not grows { "collapsed" } else { "invalid" }
-  expect outcome.trips() == 1
+  expect outcome.verdict.word() == if is_faint and not grows { "collapsed" } else { "invalid" }
+  expect outcome.trips == 1
 }
 
 test "faint light that doesn't die is invalid for the first edge that it reached" {
@@ -271,17 +272,18 @@ test "faint light that doesn't die is invalid for the first edge that it reached
     ],
   }
 
-  expect simulate(laser, 1.0, 1) == :invalid(:frequency_edge, 1, :cavity)
+  expect simulate(laser, 1.0, 1) == Outcome.invalid(:frequency_edge, 1, :cavity)
 
   // Noise that starts clear of the edges shows what goes wrong later in the trip.
   laser.noise.bandwidth_nm = 20.0
-  expect simulate(laser, 1.0, 1) == :invalid(later_reason, 1, :cavity)
+  expect simulate(laser, 1.0, 1) == Outcome.invalid(later_reason, 1, :cavity)
 }
 
 test "light at an edge is only excused if all of it is under a photon" {
   // The noise has 100 photons or just under one, and only its tails are at the time edges. The tap
   // then leaves too little to go on.
-  (energy_pj, verdict) = each((1.28e-5, "invalid"), (1.28e-7, "collapsed"))
+  (energy_pj, verdict) =
+    each((1.28e-5, Verdict.invalid(:time_edge, :cavity)), (1.28e-7, Verdict.collapsed))
   laser = Design {
     wavelength_nm: 1550.0,
     window_ps: 64.0,
@@ -291,6 +293,5 @@ test "light at an edge is only excused if all of it is under a photon" {
   }
 
   outcome = simulate(laser, 1.0, 1)
-  expect outcome.verdict() == verdict and outcome.trips() == 1
-  if verdict == "invalid" { expect outcome == :invalid(:time_edge, 1, :cavity) }
+  expect outcome.verdict == verdict and outcome.trips == 1
 }

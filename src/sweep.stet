@@ -43,17 +43,25 @@ pub fn pumps_between(low: F64, high: F64, points: Size) -> List<F64> {
   })
 }
 
-// Each unbroken stretch of levels at which every seed gave a stable pulse, as its first and last
-// pump.
+// The stretches of levels at which every seed gave a stable pulse.
 pub fn stable_ranges(levels: [Level]) -> List<(F64, F64)> {
+  stable_stretches(levels.map(level => Mark {
+    pump: level.pump,
+    is_stable: level.runs.all(summary => summary.verdict is :stable),
+  }))
+}
+
+// Whether the laser was stable at one pump of a map or a ramp.
+pub data Mark { pump: F64, is_stable: Bool }
+
+// Each unbroken stretch of stable marks, as its first and last pump.
+pub fn stable_stretches(marks: [Mark]) -> List<(F64, F64)> {
   var ranges = List<(F64, F64)>()
-  for stretch in levels.chunks_by(level => level.is_stable()) {
-    if stretch[0].is_stable() {
+  for stretch in marks.chunks_by(mark => mark.is_stable) {
+    if stretch[0].is_stable {
       ranges.push((stretch[0].pump, stretch[stretch.size - 1].pump))
     }
   }
 
   ranges
 }
-
-fn Level.is_stable(self) -> Bool { @runs.all(summary => summary.figures is not none) }

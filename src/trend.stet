@@ -1,7 +1,7 @@
 // What an output that never held was doing toward the end of its run.
 import json { Json }
 import ./hold { Settling }
-import ./verdict { Behavior, Breathing, Split }
+import ./verdict { Breathing, Split, Verdict }
 
 // What's kept of each trip's output.
 pub data Reading { energy_pj: F64, peak_w: F64, pulses: Int }
@@ -16,29 +16,40 @@ const sustained_share = 0.9
 const overdue_factor = 2
 
 // The number of pulses on each trip of the run's last quarter.
-pub spec fn late_counts(history: [Reading]) -> [Int] {
+spec fn late_counts(history: [Reading]) -> [Int] {
   history[history.size - history.size / 4..].map(reading => reading.pulses)
 }
 
-pub spec fn split_trips(history: [Reading]) -> Int {
-  late_counts(history).count(pulses => pulses >= 2)
-}
+spec fn split_trips(history: [Reading]) -> Int { late_counts(history).count(pulses => pulses >= 2) }
 
 pub spec fn is_mostly_split(history: [Reading]) -> Bool {
   4 * split_trips(history) > 3 * late_counts(history).size
 }
 
+// There's a split exactly when some trip of the last quarter had one, and it agrees with the
+// counts.
+pub spec fn is_split_of(split: Split?, history: [Reading]) -> Bool {
+  counts = late_counts(history)
+  (split is not none) == (any count in counts { count >= 2 })
+    and if split is some(late) {
+      late.trips == split_trips(history)
+        and late.of == counts.size
+        and counts.has(late.most)
+        and every count in counts { count <= late.most }
+    }
+}
+
 // A second pulse or an oscillation may last for hundreds of trips and then fade, so these are only
 // judged once every trip has been used.
-pub fn judge(history: [Reading], settling: Settling) -> Behavior {
+pub fn judge(history: [Reading], settling: Settling) -> Verdict {
   spec oscillates = breathing(history, settling) is not none
   spec ends_as_one = history.last() is some(reading) and reading.pulses == 1
 
   // Light that's mostly split is several pulses, unless it may be settling into one.
   claim (result is :multiple(_, _, _))
     == (is_mostly_split(history) and (oscillates or not ends_as_one))
-  claim (result is :breathing(_)) == (oscillates and not is_mostly_split(history))
-  claim result is :multiple(_, _, false) | :breathing(_) | :unsettled
+  claim (result is :breathing(_, _)) == (oscillates and not is_mostly_split(history))
+  claim result is :multiple(_, _, false) | :breathing(_, _) | :unsettled(_)
 
   // The range is that of the whole quarter, even if it starts at 1.
   claim if result is :multiple(fewest, most, _) {
@@ -46,23 +57,30 @@ pub fn judge(history: [Reading], settling: Settling) -> Behavior {
     counts.has(fewest) and counts.has(most) and every count in counts { fewest <= count <= most }
   }
 
-  oscillation = breathing(history, settling)
+  claim if result is :breathing(_, late) | :unsettled(late) { is_split_of(late, history) }
+
+  (late, oscillation) = (split(history), breathing(history, settling))
   may_be_settling = oscillation is none and history.last()?.pulses == 1
-  if split(history) is some(late) and 4 * late.trips > 3 * late.of and not may_be_settling {
-    :multiple(late.fewest, late.most, has_held: false)
+  if late is some(found) and 4 * found.trips > 3 * found.of and not may_be_settling {
+    fewest = last_quarter_pulses(history).min() else panic("some trip was split")
+    :multiple(fewest, found.most, has_held: false)
   } else if oscillation is some(found) {
-    :breathing(found)
+    :breathing(found, late)
   } else {
-    :unsettled
+    :unsettled(late)
   }
 }
 
 // How often the light was in several pulses in the last quarter of the run, if it ever was.
 pub fn split(history: [Reading]) -> Split? {
-  counts = history.last_items(history.size / 4).map(reading => reading.pulses)
+  counts = last_quarter_pulses(history)
   trips = counts.count(pulses => pulses >= 2)
   if trips == 0 { return none }
-  Split { trips, of: counts.size, fewest: try counts.min(), most: try counts.max() }
+  Split { trips, of: counts.size, most: try counts.max() }
+}
+
+fn last_quarter_pulses(history: [Reading]) -> List<Int> {
+  history.last_items(history.size / 4).map(reading => reading.pulses)
 }
 
 fn breathing(history: [Reading], settling: Settling) -> Breathing? {

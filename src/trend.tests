@@ -51,11 +51,14 @@ test "energy and peak power are each judged by their own tolerance" {
 test "pulses are counted over the last quarter" {
   var history = List.filled(40, Reading { energy_pj: 1.0, peak_w: 1.0, pulses: 2 })
   history[29].pulses = 3
-  expect split(history) == Split { trips: 10, of: 10, fewest: 2, most: 2 }
+  expect split(history) == Split { trips: 10, of: 10, most: 2 }
+  expect last_quarter_pulses(history).min() == 2
   history[30].pulses = 3
-  expect split(history) == Split { trips: 10, of: 10, fewest: 2, most: 3 }
+  expect split(history) == Split { trips: 10, of: 10, most: 3 }
+  expect last_quarter_pulses(history).min() == 2
   history[39].pulses = 1
-  expect split(history) == Split { trips: 9, of: 10, fewest: 1, most: 3 }
+  expect split(history) == Split { trips: 9, of: 10, most: 3 }
+  expect last_quarter_pulses(history).min() == 1
 }
 
 test "a very short run shows no trend" {
@@ -143,7 +146,7 @@ test "a pair that overlaps on one trip is still a pair" {
 
 // The verdict on a run of 35 trips, whose last quarter is these eight counts of pulses. Before
 // that, it had nine.
-fn judge_ending(counts: [Int; 8], oscillates: Bool) -> Behavior {
+fn judge_ending(counts: [Int; 8], oscillates: Bool) -> Verdict {
   history = List.filled_by(35, trip => Reading {
     energy_pj: if oscillates { F64(5 + trip % 2) } else { F64(1 + trip) },
     peak_w: 1.0,
@@ -155,12 +158,12 @@ fn judge_ending(counts: [Int; 8], oscillates: Bool) -> Behavior {
 
 test "light must be split on more than three quarters of the trips to be several pulses" {
   expect judge_ending([1, 2, 2, 3, 2, 2, 2, 2], each(false, true)) == :multiple(1, 3, false)
-  expect judge_ending([1, 1, 2, 3, 2, 2, 2, 2], oscillates: true) is :breathing(_)
-  expect judge_ending([1, 1, 2, 3, 2, 2, 2, 2], oscillates: false) == :unsettled
+  expect judge_ending([1, 1, 2, 3, 2, 2, 2, 2], oscillates: true) is :breathing(_, _)
+  expect judge_ending([1, 1, 2, 3, 2, 2, 2, 2], oscillates: false) is :unsettled(_)
 }
 
 test "split light that ends as one pulse may be settling, unless it oscillates" {
-  expect judge_ending([2, 2, 2, 2, 2, 2, 2, 1], oscillates: false) == :unsettled
+  expect judge_ending([2, 2, 2, 2, 2, 2, 2, 1], oscillates: false) is :unsettled(_)
   expect judge_ending([2, 2, 2, 2, 2, 2, 2, 1], oscillates: true) == :multiple(1, 2, false)
   expect judge_ending([2, 2, 2, 2, 2, 2, 1, 2], oscillates: false) == :multiple(1, 2, false)
 }
