@@ -12,23 +12,51 @@ pub data Compressed { gdd_ps2: F64, duration_ps: F64, peak_w: F64, pedestal_shar
 
 pub Compressed is Json
 
-// A stable pulse's figures after the compressor. It fails as a fiber does, if light reaches an edge
-// or can't be computed.
-pub fn compress(outcome: Outcome, design: Design, gdd_ps2: Finite) -> Compressed? {
-  // Only a stable pulse has compressed figures, and nothing else can fail here.
-  claim (fails or result is not none) == (outcome.verdict is :stable)
+// A run as it's reported, once any compressor has had its turn.
+pub data Bench { outcome: Outcome, compressed: Compressed? }
 
-  // They come from the output that was judged.
-  claim if succeeds and result is some(pulse) and outcome.finding is some(found) {
-    identical(pulse, measure(found.output, design.grid(), gdd_ps2, design.settling.faintest_pulse))
+// Measures a stable pulse after the compressor, if a GDD is given. If that fails, the run is
+// invalid.
+pub fn compress(take outcome: Outcome, design: Design, gdd_ps2: Finite?) -> Bench {
+  // Only a stable pulse is compressed, and only if that was asked for.
+  claim (measure called) == (gdd_ps2 is not none and (old outcome).verdict is :stable)
+
+  // It's the output that was judged.
+  claim before measure(output, grid, used_ps2, faintest_pulse) {
+    (old outcome).finding is some(finding)
+      and identical(output, finding.output)
+      and identical(grid, design.grid())
+      and identical(gdd_ps2, used_ps2)
+      and identical(faintest_pulse, design.settling.faintest_pulse)
+  }
+
+  // A failure leaves no figures, and the compressor is named. Otherwise the run is as it ended,
+  // with what was measured.
+  claim if measure failed _ {
+    result.outcome.verdict is :invalid(_, :compressor) and result.compressed is none
+  } else {
+    identical(result.outcome, old outcome)
+      and ((measure never called and result.compressed is none)
+        or (last measure returned pulse and identical(result.compressed, pulse)))
   }
 
   // No failed edge check is ignored.
-  claim if light.check_edges failed _ { fails }
+  claim if light.check_edges failed _ { result.outcome.verdict is :invalid(_, :compressor) }
 
-  measure(try outcome.stable_pulse(), design.grid(), gdd_ps2, design.settling.faintest_pulse)
+  var compressed: Compressed? = none
+  if gdd_ps2 is some(gdd) and outcome.stable_pulse() is some(output) {
+    compressed = measure(output, design.grid(), gdd, design.settling.faintest_pulse) catch reason {
+      return Bench {
+        outcome: Outcome.invalid(reason, outcome.trips, :compressor),
+        compressed: none,
+      }
+    }
+  }
+
+  Bench { outcome, compressed }
 }
 
+// It fails as a fiber does, if light reaches an edge or can't be computed.
 fn measure(output: Snapshot, grid: Grid, gdd_ps2: Finite, faintest_pulse: F64) -> Compressed {
   // The light that leaves is centered and measured just as the tap's is.
   claim if succeeds {

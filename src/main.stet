@@ -3,7 +3,7 @@ import cli
 import io
 import scan
 import system
-import ./compressor { Compressed }
+import ./compressor { Bench, Compressed }
 import ./design { Design }
 import ./export
 import ./numbers { Finite, NonNegative }
@@ -88,56 +88,29 @@ fn run_once(laser: Design, options: RunOptions) -> u8 {
     run.simulate.calls.size == 1
       and (result == 1)
         == (run.simulate(laser, options.pump, options.seed).verdict is :invalid(_, _)
-          or compressor.compress failed _)
+          or compressor.measure failed _)
   }
 
   claim before run.simulate(used, pump, seed) {
     identical(used, laser) and identical(pump, options.pump) and seed == options.seed
   }
 
-  // The compressor gets the finished run, and only if it was asked for.
+  // The compressor gets the finished run, and the GDD that was asked for.
   claim before compressor.compress(given, used, gdd_ps2) {
     last run.simulate returned found
       and identical(given, found)
       and identical(used, laser)
-      and identical(options.compress, gdd_ps2)
+      and identical(gdd_ps2, options.compress)
   }
 
-  claim if succeeds {
-    (compressor.compress never called) == (options.compress is none)
-  }
+  // Either report gets what that returned.
+  claim before report.of_run(_, shown, pulse) { is_from_compressor(shown, pulse) }
+  claim before export.of_run(shown, _, _, _, pulse) { is_from_compressor(shown, pulse) }
 
-  // Either report gets the run as it ended and what the compressor measured. If that failed, it
-  // gets no figures, and the compressor is named.
-  claim before report.of_run(_, shown, pulse) {
-    if compressor.compress failed _ {
-      shown.verdict is :invalid(_, :compressor) and pulse is none
-    } else {
-      last run.simulate returned found
-        and identical(shown, found)
-        and ((options.compress is none and pulse is none)
-          or (last compressor.compress returned measured and identical(pulse, measured)))
-    }
-  }
-
-  claim before export.of_run(shown, _, _, _, pulse) {
-    if compressor.compress failed _ {
-      shown.verdict is :invalid(_, :compressor) and pulse is none
-    } else {
-      last run.simulate returned found
-        and identical(shown, found)
-        and ((options.compress is none and pulse is none)
-          or (last compressor.compress returned measured and identical(pulse, measured)))
-    }
-  }
-
-  var outcome = run.simulate(laser, options.pump, options.seed), compressed: Compressed? = none
-  if options.compress is some(gdd_ps2) {
-    compressed = compressor.compress(outcome, laser, gdd_ps2) catch reason {
-      Log.line("roundtrip: the run became invalid in the compressor, and not in the cavity")
-      outcome = Outcome.invalid(reason, outcome.trips, :compressor)
-      none
-    }
+  finished = run.simulate(laser, options.pump, options.seed)
+  Bench { outcome, compressed } = compressor.compress(finished, laser, options.compress)
+  if outcome.verdict is :invalid(_, :compressor) {
+    Log.line("roundtrip: the run became invalid in the compressor, and not in the cavity")
   }
 
   if options.json {
@@ -147,6 +120,12 @@ fn run_once(laser: Design, options: RunOptions) -> u8 {
   }
 
   if outcome.verdict is :invalid(_, _) { invalid_run_code } else { 0 }
+}
+
+spec fn is_from_compressor(outcome: Outcome, compressed: Compressed?) -> Bool {
+  last compressor.compress returned bench
+    and identical(outcome, bench.outcome)
+    and identical(compressed, bench.compressed)
 }
 
 fn map_pumps(laser: Design, options: MapOptions) -> u8 {
