@@ -24,84 +24,15 @@ pub data Ending { outcome: Outcome, next: Field? }
 // A run from the carried light, stirred, or from the seed's noise if there's none. It uses no clock
 // and no outside randomness, so the same arguments always give the same ending.
 pub fn simulate_from(design: Design, pump: F64, seed: Int, carried: Field?) -> Ending uses nothing {
-  // A stable pulse is alone, is the last trip's output, and has held for the required trips.
-  claim if result.outcome.finding is some(finding) and result.outcome.verdict is :stable {
-    finding.output.pulses == 1
-      and any Hold.observe(judge, output) returned true {
-        identical(output, finding.output)
-          and judge.seen.size == trip_with_retry.calls.size
-          and has_held_since(judge.seen, judge.seen.size - 1 - judge.held_trips, design.settling)
-      }
-  }
+  spec verdict = result.outcome.verdict
 
-  // A run ends as soon as its output has held, or at its limit. One pulse that has held is then
-  // called stable, unless it has died away.
-  claim before trip_with_retry(_) {
-    not (Hold.observe returned true) and trip_with_retry.calls.size < design.settling.max_trips
-  }
-
-  claim if result.outcome.finding is some(finding)
-      and Hold.observe returned true
-      and finding.output.pulses == 1 {
-    result.outcome.verdict is :stable | :collapsed
-  }
-
-  claim if result.outcome.finding is some(finding) {
-    finding.history.size == trip_with_retry.calls.size
-      and result.outcome.trips == finding.history.size
-  }
-
-  // Light is only said to have died away if less than a photon of it is left. `try_trip` claims
-  // that none of its colors was growing.
-  claim if result.outcome.verdict is :collapsed {
-    last trip.try_trip returned trip
-      and trip.has_died
-      and is_under_one_photon(trip.next.samples, design.grid())
-  }
-
-  // Light that has neither held nor died gets every trip that it's allowed.
-  claim if result.outcome.verdict is not :collapsed | :invalid(_, _) {
-    Hold.observe returned true or trip_with_retry.calls.size == design.settling.max_trips
-  }
-
-  // Several pulses are only called steady if they've held.
-  claim if result.outcome.verdict is :multiple(_, _, true) { Hold.observe returned true }
-
-  // Two pulses are never passed off as one.
-  claim if result.outcome.finding is some(finding) and result.outcome.verdict is :stable {
-    not profile.has_two_pulses(finding.output.powers_w, design.settling.faintest_pulse)
-  }
-
-  // Light that has broken up is never called breathing.
-  claim if result.outcome.finding is some(finding) and result.outcome.verdict is :breathing(_, _) {
-    not is_mostly_split(finding.history)
-  }
-
-  // A breathing or unsettled run never hides a split trip in its last quarter.
-  claim if result.outcome.finding is some(finding)
-      and result.outcome.verdict is :breathing(_, split) | :unsettled(split) {
-    is_split_of(split, finding.history)
-  }
-
-  // Light that neither holds nor dies is judged by its history, which has each trip's own count.
-  claim if result.outcome.finding is some(finding) and result.outcome.verdict is not :collapsed {
-    Hold.observe returned true
-      or identical(result.outcome.verdict, trend.judge(finding.history, design.settling))
-  }
-
-  claim if result.outcome.finding is some(finding) {
-    last Hold.observe(judge, _) returned _
-      and judge.seen.size == finding.history.size
-      and every at, reading in finding.history { reading.pulses == judge.seen[at].pulses }
-  }
-
-  // Every trip is made in the designer's cavity, at this pump, and measured by their settings.
+  // Which light goes where. Every trip is made in the designer's cavity, at this pump, and measured
+  // by their settings. The first starts from this seed's noise or the stirred light, and each other
+  // from where the last one ended.
   claim before trip_with_retry(used, _, settling) {
     identical(used, design.cavity(pump)) and identical(settling, design.settling)
   }
 
-  // The first trip starts from this seed's noise or the stirred light, and each other from where
-  // the last one ended.
   claim before trip_with_retry(_, start) {
     (trip_with_retry never called and identical(start, match carried {
       some(field) => design.noise.stir(field, design.grid(), seed)
@@ -110,38 +41,100 @@ pub fn simulate_from(design: Design, pump: F64, seed: Int, carried: Field?) -> E
   }
 
   // Every run but a collapsed or invalid one leaves light, which is where its last trip ended.
-  claim (result.next is none) == (result.outcome.verdict is :collapsed | :invalid(_, _))
+  claim (result.next is none) == (verdict is :collapsed | :invalid(_, _))
   claim if result.next is some(field) {
     last trip_with_retry returned trip and identical(trip.next, field)
   }
 
-  // Each trip's output is judged exactly once, so no trip is skipped or counted twice.
+  // What's judged. Each trip's output is judged exactly once, so none is skipped or counted twice,
+  // and the history has each trip's own count of pulses.
   claim before Hold.observe(_, output) {
     trip_with_retry.calls.size == Hold.observe.calls.size + 1
       and last trip_with_retry returned trip
       and identical(trip.output, output)
   }
 
-  // The edges are watched from the starting light on. Faint light is only allowed there once a trip
-  // has failed, which a failed check always makes it do.
-  claim before trip_with_retry(_, _, _, is_first) { is_first == (trip_with_retry never called) }
+  claim if result.outcome.finding is some(finding) {
+    result.outcome.trips == trip_with_retry.calls.size
+      and finding.history.size == trip_with_retry.calls.size
+      and last Hold.observe(judge, _) returned _
+      and judge.seen.size == trip_with_retry.calls.size
+      and every at, reading in finding.history { reading.pulses == judge.seen[at].pulses }
+  }
 
+  // When a run ends. It has no trip after its output has held, after its limit, or after one that
+  // had to be tried again.
+  claim before trip_with_retry(_) {
+    not (Hold.observe returned true)
+      and trip_with_retry.calls.size < design.settling.max_trips
+      and not (trip.try_trip failed _)
+  }
+
+  // A stable pulse. It's alone, is the last trip's output, and has held for the required trips.
+  claim if verdict is :stable and result.outcome.finding is some(finding) {
+    finding.output.pulses == 1
+      and any Hold.observe(judge, output) returned true {
+        identical(output, finding.output)
+          and judge.seen.size == trip_with_retry.calls.size
+          and has_held_since(judge.seen, judge.seen.size - 1 - judge.held_trips, design.settling)
+      }
+  }
+
+  // Two pulses are never passed off as one.
+  claim if verdict is :stable and result.outcome.finding is some(finding) {
+    not profile.has_two_pulses(finding.output.powers_w, design.settling.faintest_pulse)
+  }
+
+  // One pulse that has held is called stable, unless it has died away.
+  claim if result.outcome.finding is some(finding)
+      and Hold.observe returned true
+      and finding.output.pulses == 1 {
+    verdict is :stable | :collapsed
+  }
+
+  // Light that neither holds nor dies. It gets every trip that it's allowed, and is judged by its
+  // history. `trend.judge` never calls it steady.
+  claim if verdict is not :collapsed and result.outcome.finding is some(finding) {
+    Hold.observe returned true
+      or (trip_with_retry.calls.size == design.settling.max_trips
+        and identical(verdict, trend.judge(finding.history, design.settling)))
+  }
+
+  // Light that has broken up is never called breathing, and no split in the last quarter is hidden.
+  claim if verdict is :breathing(_, _) and result.outcome.finding is some(finding) {
+    not is_mostly_split(finding.history)
+  }
+
+  claim if verdict is :breathing(_, split) | :unsettled(split)
+      and result.outcome.finding is some(finding) {
+    is_split_of(split, finding.history)
+  }
+
+  // Light that dies. Less than a photon of it is left, and `try_trip` claims that none of its
+  // colors was growing.
+  claim if verdict is :collapsed {
+    last trip.try_trip returned trip
+      and trip.has_died
+      and is_under_one_photon(trip.next.samples, design.grid())
+  }
+
+  // The edges. They're watched from the starting light on, and faint light is only excused there
+  // once a try has failed, which a failed check always makes it do.
+  claim before trip_with_retry(_, _, _, is_first) { is_first == (trip_with_retry never called) }
   claim before light.check_edges(_, _, used, rule) {
     identical(used, design.grid()) and (rule is :excuses_faint_light) == (trip.try_trip failed _)
   }
 
-  // A run has no trip after such a one. It's invalid, unless that trip then passed every check and
-  // the light died on it.
-  claim before trip_with_retry(_) { not (trip.try_trip failed _) }
-  claim (result.outcome.verdict is :invalid(_, _)) == (trip_with_retry failed _)
+  // The run is then invalid, unless the second try passed every check and the light died on it.
   claim if trip.try_trip failed _ or light.check_edges failed _ {
-    result.outcome.verdict is :invalid(_, _)
-      or (result.outcome.verdict is :collapsed and last trip.try_trip returned _)
+    verdict is :invalid(_, _) or (verdict is :collapsed and last trip.try_trip returned _)
   }
 
-  // The compressor is never blamed for what happens here.
-  claim result.outcome.verdict is not :invalid(_, :compressor)
+  // Only a failed trip makes it invalid, and the compressor is never blamed for that.
+  claim (verdict is :invalid(_, _)) == (trip_with_retry failed _)
+  claim verdict is not :invalid(_, :compressor)
 
+  // No light gets from one window to the other unchecked.
   claim never uses light.Field.into_spectrum_unchecked except [light.Field.into_spectrum]
   claim never uses light.Spectrum.into_field_unchecked except [
     light.Spectrum.into_field,
