@@ -1,7 +1,7 @@
 // Decides when the output has stopped changing.
 import json { Json }
 import ./numbers { Count, Fraction }
-import ./profile { shape_change, share_change }
+import ./shape_comparison { shape_change, share_change }
 import ./snapshot { Snapshot }
 
 pub data Settling {

@@ -1,4 +1,4 @@
-import ./profile { count_pulses }
+import ./pulse_count { count_pulses }
 import ./shapes { added, gaussian, mismatch, test_grid }
 
 type Decades = Int where -100 <= it <= 100

@@ -1,12 +1,5 @@
-// Measures of a sampled curve of power, against time or frequency. Lengths are in samples.
-part profile_proofs
-
-import math
-import ./numbers { halving_keeps_order }
-
-// Two humps are separate if the power between them falls below this share of the lower one's peak.
-// That's about Rayleigh's criterion.
-const separating_dip = 0.75
+// The peak and the width of a sampled curve of power, against time or frequency. Lengths are in
+// samples.
 
 // A hump is measured from at least this many points, which puts it within about a part in 100,000.
 const points_per_hump = 256
@@ -16,78 +9,6 @@ pub fn peak(powers: [F64]) -> F64 {
   claim result.is_nan() or every power in powers { power <= result }
 
   powers.max() else panic("a profile has samples")
-}
-
-// Some dip has a hump on each side that reaches `faintest_share` of the highest power.
-pub spec fn has_two_pulses(powers: [F64], faintest_share: F64) -> Bool {
-  is_split(powers, faintest_share * peak(powers))
-}
-
-spec fn is_split(powers: [F64], faintest: F64) -> Bool {
-  any late in 0..powers.size { is_second_hump(powers, late, faintest) }
-}
-
-spec fn is_second_hump(powers: [F64], late: Int, faintest: F64) -> Bool {
-  0 <= late < powers.size and any dip in 0..late {
-    stands_above(powers[late], powers[dip], faintest) and follows_hump(powers, dip, faintest)
-  }
-}
-
-spec fn follows_hump(powers: [F64], dip: Int, faintest: F64) -> Bool {
-  0 <= dip < powers.size
-    and any early in 0..dip { stands_above(powers[early], powers[dip], faintest) }
-}
-
-spec fn stands_above(hump: F64, dip: F64, faintest: F64) -> Bool {
-  hump >= faintest and dip < 0.75 * hump
-}
-
-pub spec fn has_no_negative(powers: [F64]) -> Bool {
-  every power in powers { not power < 0.0 }
-}
-
-pub fn count_pulses(powers: [F64], faintest_share: F64) -> Int {
-  // Two pulses are never counted as one, and one is never counted as two.
-  claim if has_no_negative(powers) { (result >= 2) == has_two_pulses(powers, faintest_share) }
-
-  pulse_peaks(powers, faintest_share).size
-}
-
-// The peak power of each pulse, in order. A hump counts if it reaches `faintest_share` of the
-// highest.
-pub fn pulse_peaks(powers: [F64], faintest_share: F64) -> List<F64> {
-  claim if has_no_negative(powers) { (result.size >= 2) == has_two_pulses(powers, faintest_share) }
-
-  faintest = faintest_share * peak(powers)
-
-  // `extreme` is the highest power so far in this pulse, or the lowest since the last one.
-  var peaks = List<F64>(), is_in_pulse = false, extreme = 0.0
-  spec is_real = has_no_negative(powers) and not faintest.is_nan()
-
-  for at, power in powers {
-    invariant if faintest.is_nan() { peaks.is_empty() and not is_in_pulse }
-    invariant if is_real {
-      match (peaks.size, is_in_pulse) {
-        (0, false) => is_before_first(powers, at, faintest, extreme)
-        (0, true) => is_in_first(powers, at, faintest, extreme)
-        (1, false) => is_after_first(powers, at, faintest, extreme)
-        else => is_split(powers, faintest)
-      }
-    }
-
-    proof if is_real { read_next(powers, at, faintest, extreme) }
-    if not is_in_pulse {
-      is_in_pulse = power >= faintest and extreme < separating_dip * power
-    } else if power < separating_dip * extreme {
-      is_in_pulse = false
-      peaks.push(extreme)
-    }
-
-    extreme = if is_in_pulse { max(extreme, power) } else { min(extreme, power) }
-  }
-
-  if is_in_pulse { peaks.push(extreme) }
-  peaks
 }
 
 // Positions between samples, counted from the first.
@@ -224,58 +145,4 @@ fn crossing(take above: F64, take below: F64, level: F64, power_at: fn(F64) -> F
   }
 
   (above + below) / 2.0
-}
-
-// How much one sample's share of the energy differs between two profiles.
-pub spec fn share_change(a: [F64], b: [F64], at: Int) -> F64 {
-  if 0 <= at < min(a.size, b.size) {
-    (a[at] / math.sum(a) - b[at] / math.sum(b)).abs()
-  } else {
-    0.0
-  }
-}
-
-// The same, added up over the first `count` samples.
-pub spec fn total_change(a: [F64], b: [F64], count: Int) -> F64 {
-  if count <= 0 {
-    0.0
-  } else {
-    total_change(a, b, count - 1) + share_change(a, b, count - 1)
-  }
-}
-
-// The share of the energy that would have to move to turn one shape into the other, from 0 to 1.
-// It's none if either is dark, and so has no shape.
-pub fn shape_change(a: [F64], b: [F64]) -> F64? {
-  require a.size == b.size
-
-  claim (result is none) == (math.sum(a) == 0.0 or math.sum(b) == 0.0)
-
-  // Energy that moves leaves one sample and arrives at another, so the total counts it twice.
-  claim if result is some(change) { identical(change, total_change(a, b, a.size) / 2.0) }
-
-  // No sample's change is missed, or canceled by another's.
-  claim if result is some(change) and not change.is_nan() {
-    every at in 0..a.size { share_change(a, b, at) / 2.0 <= change }
-  }
-
-  (total_a, total_b) = (math.sum(a), math.sum(b))
-  if total_a == 0.0 or total_b == 0.0 { return none }
-
-  var moved = 0.0
-  for at in 0..a.size {
-    invariant identical(moved, total_change(a, b, at))
-    invariant moved.is_nan()
-      or (moved >= 0.0 and every done in 0..at { share_change(a, b, done) <= moved })
-
-    moved += (a[at] / total_a - b[at] / total_b).abs()
-  }
-
-  prove every at in 0..a.size {
-    if not moved.is_nan() { share_change(a, b, at) / 2.0 <= moved / 2.0 }
-  } by {
-    halving_keeps_order(share_change(a, b, at), moved)
-  }
-
-  moved / 2.0
 }

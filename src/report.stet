@@ -7,6 +7,7 @@ import ./light { Invalid }
 import ./outcome { Outcome }
 import ./plot
 import ./profile
+import ./pulse_count
 import ./ramp { Ramp, Step }
 import ./snapshot { Figures, Snapshot }
 import ./summary { Summary }
@@ -36,7 +37,7 @@ pub fn of_run(design: Design, outcome: Outcome, compressed: Compressed? = none) 
 }
 
 fn picture(output: Snapshot, grid: Grid, faintest_pulse: F64) -> Text {
-  peaks = list_peaks(profile.pulse_peaks(output.powers_w, faintest_pulse))
+  peaks = list_peaks(pulse_count.pulse_peaks(output.powers_w, faintest_pulse))
   in_time = plot.draw(output.powers_w, at => {
     time_ps = grid.time_ps(0) + at * grid.sample_ps()
     "{time_ps.to_fixed(3)} ps".replace("-0.000", "0.000")

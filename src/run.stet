@@ -6,6 +6,7 @@ import ./light { Field, is_under_one_photon }
 import ./noise { Noise }
 import ./outcome { Finding, Outcome }
 import ./profile
+import ./pulse_count
 import ./trend { Reading, is_mostly_split, is_split_of }
 import ./trip { Progress, trip_with_retry }
 import ./verdict { Verdict }
@@ -82,7 +83,7 @@ pub fn simulate_from(design: Design, pump: F64, seed: Int, carried: Field?) -> E
 
   // Two pulses are never passed off as one.
   claim if verdict is :stable and result.outcome.finding is some(finding) {
-    not profile.has_two_pulses(finding.output.powers_w, design.settling.faintest_pulse)
+    not pulse_count.has_two_pulses(finding.output.powers_w, design.settling.faintest_pulse)
   }
 
   // One pulse that has held is called stable, unless it has died away.

@@ -5,6 +5,7 @@ import ./grid { Grid, nm_per_thz }
 import ./light { EdgeRule, Field, Invalid }
 import ./pedestal
 import ./profile
+import ./pulse_count
 
 pub data Snapshot {
   energy_pj: F64,
@@ -34,11 +35,11 @@ pub fn Snapshot.of(
   }
 
   claim if succeeds {
-    result.pulses == profile.count_pulses(result.powers_w, faintest_pulse)
+    result.pulses == pulse_count.count_pulses(result.powers_w, faintest_pulse)
   }
 
   claim if succeeds {
-    (result.pulses >= 2) == profile.has_two_pulses(result.powers_w, faintest_pulse)
+    (result.pulses >= 2) == pulse_count.has_two_pulses(result.powers_w, faintest_pulse)
   }
 
   field = output.centered(grid, rule)
@@ -46,8 +47,8 @@ pub fn Snapshot.of(
   powers_w = field.powers_w()
 
   // The count is only proved right for powers that aren't negative.
-  prove profile.has_no_negative(powers_w)
-  pulses = profile.count_pulses(powers_w, faintest_pulse)
+  prove pulse_count.has_no_negative(powers_w)
+  pulses = pulse_count.count_pulses(powers_w, faintest_pulse)
 
   density = grid.sample_ps() / grid.sample_thz()
   spectrum_pj_per_thz =

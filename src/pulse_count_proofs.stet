@@ -1,5 +1,5 @@
 // The invariants and the lemma behind the count of pulses.
-part of profile
+part of pulse_count
 
 // These three say what `pulse_peaks` knows of the samples before `at`, at each stage of its search.
 spec fn is_before_first(powers: [F64], at: Int, faintest: F64, extreme: F64) -> Bool {
