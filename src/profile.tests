@@ -24,7 +24,9 @@ fn notched(position: F64, floor: F64) -> F64 {
 
 test "peaks are separate if the curve falls below half, even if only between two samples" {
   (floor, is_separate) = each((0.0, true), (3.99, true), (4.01, false), (8.0, false))
-  hump = measure_hump(List.filled_by(600, at => notched(F64(at), floor)), at => notched(at, floor))
-  expect hump.half_power == Span { start: 99.5, end: 500.5 }
-  expect hump.has_separate_peaks(at => notched(at, floor)) == is_separate
+  powers = List.filled_by(600, at => notched(F64(at), floor))
+  half_power = Span { start: 99.5, end: 500.5 }
+  expect measure_hump(powers, at => notched(at, floor)) == Hump { peak: 8.0, half_power }
+  expect measure_spread(powers, at => notched(at, floor))
+    == Spread { half_power, has_separate_peaks: is_separate }
 }

@@ -84,7 +84,7 @@ pub fn Snapshot.figures(self, grid: Grid) -> Figures {
   pulse = profile.measure_hump(@powers_w, at => @field.power_between(at))
   duration_ps = pulse.half_power.width() * grid.sample_ps()
 
-  spectrum = profile.measure_hump(@spectrum_pj_per_thz, at => @spectrum_between(at, grid))
+  spectrum = profile.measure_spread(@spectrum_pj_per_thz, at => @spectrum_between(at, grid))
   band = spectrum.half_power
   bandwidth_thz = band.width() * grid.sample_thz()
   center_nm = grid.wavelength_nm(grid.offset_thz(0) + band.middle() * grid.sample_thz())
@@ -97,7 +97,7 @@ pub fn Snapshot.figures(self, grid: Grid) -> Figures {
     bandwidth_nm: bandwidth_thz * nm_per_thz(center_nm),
     bandwidth_thz,
     time_bandwidth_product: duration_ps * bandwidth_thz,
-    separate_peaks: spectrum.has_separate_peaks(at => @spectrum_between(at, grid)),
+    separate_peaks: spectrum.has_separate_peaks,
   }
 }
 
