@@ -2,6 +2,7 @@
 import json { Json }
 import ./design { Design }
 import ./fiber { Fiber, StepLimits }
+import ./figures { Figures }
 import ./grid { Grid }
 import ./light { Field, Invalid, is_clear_of_edges }
 import ./numbers { Finite }
@@ -61,7 +62,7 @@ fn measure(output: Snapshot, grid: Grid, gdd_ps2: Finite, faintest_pulse: F64) -
   // The light that leaves is centered and measured just as the tap's is.
   claim if succeeds {
     leaving = transmit(output.field, grid, gdd_ps2)
-    expected = Snapshot.of(leaving, grid, faintest_pulse).figures(grid)
+    expected = Figures.of(Snapshot.of(leaving, grid, faintest_pulse), grid)
     identical(result.gdd_ps2, gdd_ps2)
       and identical(result.duration_ps, expected.duration_ps)
       and identical(result.peak_w, expected.peak_w)
@@ -69,7 +70,7 @@ fn measure(output: Snapshot, grid: Grid, gdd_ps2: Finite, faintest_pulse: F64) -
   }
 
   // Light at an edge of either window is never measured.
-  claim before Snapshot.figures(measured) {
+  claim before Figures.of(measured) {
     is_clear_of_edges(measured.field.samples)
       and is_clear_of_edges(measured.field.into_spectrum(grid).samples)
   }
@@ -78,7 +79,7 @@ fn measure(output: Snapshot, grid: Grid, gdd_ps2: Finite, faintest_pulse: F64) -
   seen = Snapshot.of(transmit(output.field, grid, gdd_ps2), grid, faintest_pulse)
   if seen.has_underflowed() { fail Invalid.overflow }
 
-  figures = seen.figures(grid)
+  figures = Figures.of(seen, grid)
   Compressed {
     gdd_ps2,
     duration_ps: figures.duration_ps,

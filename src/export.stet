@@ -2,11 +2,11 @@
 import format { Flat }
 import json { Json }
 import ./compressor { Compressed }
+import ./figures { Figures }
 import ./grid { Grid }
 import ./light { Invalid }
 import ./outcome { Finding, Outcome }
 import ./ramp { Ramp, Start, Step, Way }
-import ./snapshot { Figures }
 import ./summary { Summary }
 import ./sweep { Level }
 import ./trend { Reading }

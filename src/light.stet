@@ -2,7 +2,7 @@
 //
 // The signs are those of Agrawal's Nonlinear Fiber Optics: a field is a sum of e^(-i omega t).
 import json { Json }
-import math { pi, tau }
+import math { tau }
 import ./complex { Complex, rotation }
 import ./grid { Grid, edges_per_window }
 
@@ -84,36 +84,6 @@ pub fn Field.powers_w(self) -> List<F64> {
   claim every power in result { not power < 0.0 }
 
   @samples.map(sample => sample.power())
-}
-
-// The power at a position between two samples. Light that's clear of the edges of its frequency
-// window is a sum of sinc pulses, one for each sample.
-pub fn Field.power_between(self, position: F64) -> F64 {
-  require position != position.floor()
-
-  var sum = complex.zero
-  for at, sample in @samples {
-    sign = if at % 2 == 0 { 1.0 } else { -1.0 }
-    sum = sum + sample * (sign / (position - F64(at)))
-  }
-
-  (sum * ((pi * position).sin() / pi)).power()
-}
-
-// The power that the spectrum would have at a position between two of its samples. It's one term
-// of the Fourier transform, by Horner's rule.
-pub fn Field.spectrum_power_between(self, position: F64) -> F64 {
-  turn = rotation(tau * (position / F64(@samples.size) - 0.5))
-  var sum = complex.zero
-  for sample in reverse @samples { sum = sum * turn + sample }
-  (sum * (1.0 / F64(@samples.size).sqrt())).power()
-}
-
-// The same light, read half a sample later. It's only for measuring, so its edges aren't checked.
-pub fn Field.halfway_between(self, grid: Grid) -> Field {
-  (copy self).into_spectrum_unchecked(grid)
-    .moved(grid.sample_ps() / 2.0, grid)
-    .into_field_unchecked(grid)
 }
 
 // Multiplies the energy by `ratio`.
@@ -208,4 +178,9 @@ fn Spectrum.moved(take self, later_ps: F64, grid: Grid) -> Spectrum {
   }
 
   self
+}
+
+// The same for a field. It's only for measuring, so its edges aren't checked.
+pub fn Field.moved_unchecked(self, later_ps: F64, grid: Grid) -> Field {
+  (copy self).into_spectrum_unchecked(grid).moved(later_ps, grid).into_field_unchecked(grid)
 }

@@ -1,7 +1,8 @@
 // How a run ended, and the light that it was judged by.
+import ./figures { Figures }
 import ./grid { Grid }
 import ./light { Invalid }
-import ./snapshot { Figures, Snapshot }
+import ./snapshot { Snapshot }
 import ./trend { Reading }
 import ./verdict { Place, Verdict }
 
@@ -29,8 +30,8 @@ pub fn Outcome.figures(self, grid: Grid) -> Figures? {
   // Only a stable pulse has figures, and they're those of the output that was judged.
   claim (result is not none) == (@verdict is :stable)
   claim if result is some(figures) and @finding is some(finding) {
-    identical(figures, finding.output.figures(grid))
+    identical(figures, Figures.of(finding.output, grid))
   }
 
-  @stable_pulse()?.figures(grid)
+  Figures.of(try @stable_pulse(), grid)
 }

@@ -2,6 +2,7 @@
 import printf
 import ./compressor { Compressed }
 import ./design { Design }
+import ./figures { Figures }
 import ./grid { Grid }
 import ./light { Invalid }
 import ./outcome { Outcome }
@@ -9,7 +10,7 @@ import ./plot
 import ./profile
 import ./pulse_count
 import ./ramp { Ramp, Step }
-import ./snapshot { Figures, Snapshot }
+import ./snapshot { Snapshot }
 import ./summary { Summary }
 import ./sweep { Level }
 import ./verdict { Place, Verdict }

@@ -1,9 +1,7 @@
 // The light that left the tap on one round trip, as instruments would see it.
-import json { Json }
 import math
-import ./grid { Grid, nm_per_thz }
+import ./grid { Grid }
 import ./light { EdgeRule, Field, Invalid }
-import ./pedestal
 import ./profile
 import ./pulse_count
 
@@ -63,44 +61,4 @@ pub fn Snapshot.of(
 pub fn Snapshot.has_underflowed(self) -> Bool {
   least = min(@energy_pj, min(profile.peak(@powers_w), profile.peak(@spectrum_pj_per_thz)))
   least < F64.smallest_normal() / F64.epsilon()
-}
-
-// The figures for a data sheet. Widths are full widths at half maximum.
-pub data Figures {
-  duration_ps: F64,
-  energy_pj: F64,
-  peak_w: F64,
-  pedestal_share: F64,
-  center_nm: F64,  // Midway between the spectrum's half-maximum points.
-  bandwidth_nm: F64,
-  bandwidth_thz: F64,
-  time_bandwidth_product: F64,
-  separate_peaks: Bool = false,  // The spectrum falls below half maximum within the bandwidth.
-}
-
-pub Figures is Json { omits_defaults = true }
-
-pub fn Snapshot.figures(self, grid: Grid) -> Figures {
-  pulse = profile.measure_hump(@powers_w, at => @field.power_between(at))
-  duration_ps = pulse.half_power.width() * grid.sample_ps()
-
-  spectrum = profile.measure_spread(@spectrum_pj_per_thz, at => @spectrum_between(at, grid))
-  band = spectrum.half_power
-  bandwidth_thz = band.width() * grid.sample_thz()
-  center_nm = grid.wavelength_nm(grid.offset_thz(0) + band.middle() * grid.sample_thz())
-  Figures {
-    duration_ps,
-    energy_pj: @energy_pj,
-    peak_w: pulse.peak,
-    pedestal_share: pedestal.share(@field, grid),
-    center_nm,
-    bandwidth_nm: bandwidth_thz * nm_per_thz(center_nm),
-    bandwidth_thz,
-    time_bandwidth_product: duration_ps * bandwidth_thz,
-    separate_peaks: spectrum.has_separate_peaks,
-  }
-}
-
-fn Snapshot.spectrum_between(self, position: F64, grid: Grid) -> F64 {
-  @field.spectrum_power_between(position) * (grid.sample_ps() / grid.sample_thz())
 }

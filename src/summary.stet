@@ -1,7 +1,7 @@
 // One run in brief, without its samples.
+import ./figures { Figures }
 import ./grid { Grid }
 import ./outcome { Outcome }
-import ./snapshot { Figures }
 import ./verdict { Verdict }
 
 // The figures aren't part of the verdict, since they're slow to measure on a large grid and are
