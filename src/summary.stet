@@ -7,7 +7,6 @@ import ./verdict { Verdict }
 // The figures aren't part of the verdict, since they're slow to measure on a large grid and are
 // lost if the compressor fails.
 pub data Summary { pump: F64, seed: Int, verdict: Verdict, trips: Int, figures: Figures? }
-  where (figures is not none) == (verdict is :stable)
 
 pub fn Summary.of(outcome: Outcome, grid: Grid, pump: F64, seed: Int) -> Summary {
   claim identical(result.verdict, outcome.verdict) and result.trips == outcome.trips
