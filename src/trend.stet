@@ -61,8 +61,10 @@ pub fn judge(history: [Reading], settling: Settling) -> Verdict {
 
   (late, oscillation) = (split(history), breathing(history, settling))
   may_be_settling = oscillation is none and history.last()?.pulses == 1
-  if late is some(found) and 4 * found.trips > 3 * found.of and not may_be_settling {
-    fewest = last_quarter_pulses(history).min() else panic("some trip was split")
+  if late is some(found)
+      and 4 * found.trips > 3 * found.of
+      and not may_be_settling
+      and last_quarter_pulses(history).min() is some(fewest) {
     :multiple(fewest, found.most, has_held: false)
   } else if oscillation is some(found) {
     :breathing(found, late)

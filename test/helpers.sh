@@ -38,8 +38,8 @@ example_with() {
   sed "1s/{/{$2,/" "$examples/$1.json" > cavity.json
 }
 
-# Takes an example's name, its max_trips, a command and any options. The command must succeed on that
-# example, and print just what's on standard input.
+# Takes an example's name, its max_trips, a command and any options. The command must succeed on
+# that example, and print just what's on standard input.
 expect_report() {
   example_with "$1" "\"settling\": {\"max_trips\": $2}"
   command=$3
